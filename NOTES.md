@@ -1,0 +1,13 @@
+# Notes
+
+## Open questions about the spec
+- **How far do "surroundings" reach?** We took them to be a site's listed neighbors, and for an event on two sites, the neighbors of both. A rate can see nothing else. To look further, list more neighbors.
+- **Is "time spent in each state" for each site, or for the lattice?** We add it up over all sites, so two sites that each hold a state for 3 units of time count as 6.
+
+## Rules that must always hold
+1. The list of possible events, and its total rate, are what a fresh scan of the lattice would find.
+2. An event fires only when its conditions hold, and changes only its own sites.
+3. Each possible event is picked in proportion to its rate, and the wait for it is exponential in the total rate.
+4. Taking snapshots, or pausing, never changes the run.
+5. A lattice is reported as frozen exactly when no event is possible.
+6. The books balance: each event is tallied once, and each site's time goes to the state that it was in.
