@@ -1,0 +1,170 @@
+// Sites, and which of them are neighbors. A lattice holds no states, and never changes.
+
+// Leads from a site to one of its neighbors, which has this position in the site's list of them.
+pub data Link { from: Size, to: Size, position: Size }
+
+// Sites are numbered from 0, and so are links. A site's own links have consecutive numbers, from
+// first_link[site] up to first_link[site + 1].
+pub type Lattice {
+  internal readonly links: List<Link>,
+  internal readonly first_link: List<Size>,
+  internal readonly links_into: List<List<Size>>,
+  pub readonly size: Size,
+}
+  claim @first_link.size == @size + 1 and @links_into.size == @size
+  claim every link in @links {
+    link.from < @size and link.to < @size and link.from != link.to
+  }
+  claim every site in 0..@size { @first_link[site] <= @first_link[site + 1] <= @links.size }
+
+  // Each link is listed at both of its ends.
+  claim every id, link in @links {
+    id == @first_link[link.from] + link.position and id < @first_link[link.from + 1]
+  }
+
+  claim every id, link in @links { @links_into[link.to].has(id) }
+
+  // Nothing else is listed there.
+  claim every site in 0..@size {
+    every id in @first_link[site]..@first_link[site + 1] { @links[id].from == site }
+  }
+
+  claim every site, ids in @links_into {
+    every id in ids { id < @links.size and @links[id].to == site }
+  }
+
+// A neighbor that's out of range, or is the site itself, which a swap couldn't trade with.
+pub data BadNeighbor { site: Int, neighbor: Int }
+
+BadNeighbor is Shown {
+  fn text(self) -> Text {
+    if @site == @neighbor { return "site {@site} lists itself as a neighbor" }
+    "site {@site} lists {@neighbor} as a neighbor, and there's no such site"
+  }
+}
+
+// Makes a lattice of any shape from each site's list of neighbors. A neighbor doesn't have to list
+// the site in return, and one that's listed twice counts twice.
+pub fn Lattice.new(neighbors: [List<Int>]) -> Lattice fails BadNeighbor {
+  claim succeeds == every site, list in neighbors {
+    every to in list { 0 <= to < neighbors.size and to != site }
+  }
+
+  claim if succeeds {
+    result.size == neighbors.size
+      and every site, list in neighbors { lists(result.links, result.first_link, site, list) }
+  }
+
+  size = neighbors.size
+  var links = List<Link>(), first_link: List<Size> = [0]
+  for from, list in neighbors {
+    invariant first_link.size == from + 1 and first_link[from] == links.size
+    invariant every site in 0..from { lists(links, first_link, site, neighbors[site]) }
+    invariant every site in 0..from {
+      every to in neighbors[site] { 0 <= to < size and to != site }
+    }
+
+    invariant every id, link in links {
+      link.from < from
+        and link.to < size
+        and link.from != link.to
+        and id == first_link[link.from] + link.position
+        and id < first_link[link.from + 1]
+    }
+
+    links.append(links_from(from, list, size))
+    first_link.push(links.size)
+  }
+
+  Lattice { links_into: links_by_destination(links, size), links, first_link, size }
+}
+
+fn links_from(from: Size, neighbors: [Int], site_count: Size) -> List<Link> fails BadNeighbor {
+  claim succeeds == every to in neighbors { 0 <= to < site_count and to != from }
+  claim if succeeds {
+    result.size == neighbors.size and every position, link in result {
+      link.from == from and link.to == neighbors[position] and link.position == position
+    }
+  }
+
+  var links = List<Link>()
+  for position, to in neighbors {
+    if to < 0 or to >= site_count or to == from { fail BadNeighbor { site: from, neighbor: to } }
+    links.push(Link { from, to, position })
+  }
+
+  links
+}
+
+fn links_by_destination(links: [Link], site_count: Size) -> List<List<Size>> {
+  claim result.size == site_count
+  claim every id, link in links { link.to < site_count and result[link.to].has(id) }
+  claim every site, ids in result {
+    every id in ids { id < links.size and links[id].to == site }
+  }
+
+  var links_into = List.filled(site_count, List<Size>())
+  for id, link in links { links_into[link.to].push(id) }
+  links_into
+}
+
+// Returns a site's neighbors, in the order that they were listed.
+pub fn Lattice.neighbors(self, site: Int) -> List<Int> {
+  require 0 <= site < @size
+
+  claim lists(@links, @first_link, site, result)
+
+  @links[@first_link[site]..@first_link[site + 1]].map(link => link.to)
+}
+
+// Whether a site's links lead to just these neighbors, in order.
+spec fn lists(links: [Link], first_link: [Size], site: Int, neighbors: [Int]) -> Bool {
+  0 <= site < first_link.size - 1
+    and first_link[site] + neighbors.size == first_link[site + 1] <= links.size
+    and every id in first_link[site]..first_link[site + 1] {
+      links[id].from == site and links[id].to == neighbors[id - first_link[site]]
+    }
+}
+
+// One dimension of a grid, with its length. A wrapped one joins its last site to its first.
+pub type Axis = wrapped(Size) | walled(Size)
+
+fn Axis.length(self) -> Size {
+  match self {
+    :wrapped(length) | :walled(length) => length
+  }
+}
+
+// Returns the coordinate that's one step away, unless that's through a wall or back to the start.
+fn Axis.step(self, from: Int, step: Int) -> Int? {
+  match self {
+    :wrapped(length) => if length > 1 { (from + step).floor_mod(length) } else { none }
+    :walled(length) => if 0 <= from + step < length { from + step } else { none }
+  }
+}
+
+// Makes a line, a square grid, a cubic one and so on, with one axis for each dimension. The site at
+// (x, y) is number x + width * y. Its neighbors are listed as x - 1, x + 1, y - 1 and y + 1,
+// leaving out any that are behind a wall.
+pub fn Lattice.grid(axes: [Axis]) -> Lattice {
+  var size: Size = 1
+  for axis in axes { size *= axis.length() }
+
+  Lattice.new(List.filled_by(size, site => grid_neighbors(axes, site))) catch _ {
+    panic("a step along an axis leads to another site of the grid")
+  }
+}
+
+fn grid_neighbors(axes: [Axis], site: Int) -> List<Int> {
+  var neighbors = List<Int>(), stride = 1
+  for axis in axes {
+    from = site / stride % axis.length()
+    for step in [-1, 1] {
+      if axis.step(from, step) is some(to) { neighbors.push(site + (to - from) * stride) }
+    }
+
+    stride *= axis.length()
+  }
+
+  neighbors
+}
