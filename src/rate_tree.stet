@@ -22,6 +22,8 @@ pub fn RateTree.new(take rates: List<Weight>) -> RateTree {
   if rates.size <= block_size { return RateTree { total: rates.sum(), rates, blocks: none } }
 
   totals = List.filled_by(rates.size.ceil_div(block_size), block => block_total(rates, block))
+
+  // allow(deep-input): each level is an eighth the size of the last, so there are at most 19.
   RateTree { total: rates.sum(), rates, blocks: Box.of(RateTree.new(totals)) }
 }
 
