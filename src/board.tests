@@ -1,0 +1,32 @@
+import ../kinetic { fixed }
+import ./rules { Rate }
+
+type Cell = empty | atom
+
+fn crowding(site: Site<Cell>) -> Rate { 10 * site.count(:atom) }
+
+// A line of four sites, with atoms on the first and third.
+fn line() -> Board<Cell> {
+  Board.new(
+    Lattice.grid([:walled(4)]),
+    [:atom, :empty, :atom, :empty],
+    [Rule.hop("hop", :empty, fixed(_, 2)), Rule.convert("stick", :empty, :atom, crowding)],
+  )
+}
+
+test "a new board lists every possible event" {
+  expect line().candidates() == [
+    Candidate { rule: 0, site: 0, neighbor: 1, rate: 2 },
+    Candidate { rule: 0, site: 2, neighbor: 1, rate: 2 },
+    Candidate { rule: 0, site: 2, neighbor: 3, rate: 2 },
+    Candidate { rule: 1, site: 1, neighbor: none, rate: 20 },
+    Candidate { rule: 1, site: 3, neighbor: none, rate: 10 },
+  ]
+
+  expect line().total_rate() == 36
+}
+
+test "a board with no sites or no rules has no events" {
+  expect Board<Cell>.new(Lattice.new([]), [], line().rules).total_rate() == 0
+  expect Board<Cell>.new(Lattice.new([[]]), [:atom], []).candidates() == []
+}
