@@ -3,9 +3,10 @@
 // A *place* is where a rule may fire: a site's number for a rule on sites, and a link's number for
 // a rule on pairs.
 
+import ./affected { Affected, sees }
 import ./lattice { Lattice, Link }
 import ./rate_tree { RateTree, Weight }
-import ./rules { Pair, Rule, Site }
+import ./rules { Pair, PairAction, Rule, Site, SiteAction }
 
 // An event that's possible now. `rule` is a position in the list of rules, and `neighbor` is the
 // second site of a rule on pairs.
@@ -18,9 +19,10 @@ pub type Board<S: Owned + Copy + Equal> {
   pub readonly rules: List<Rule<S>>,
   pub readonly sites: List<Site<S>>,
   pub readonly trees: List<RateTree>,
+  affected: Affected,
 }
   claim are_in_step(@sites, @lattice)
-  claim @trees.size == @rules.size
+  claim @trees.size == @rules.size and @affected.has_site.size == @lattice.size
   claim every at, rule in @rules { is_fresh(@trees[at].rates, rule, @lattice, @sites) }
 
 pub fn Board.new(take lattice: Lattice, states: [S], take rules: List<Rule<S>>) -> Board<S> {
@@ -38,7 +40,7 @@ pub fn Board.new(take lattice: Lattice, states: [S], take rules: List<Rule<S>>) 
     trees.push(RateTree.new(scan(rule, lattice, sites)))
   }
 
-  Board { lattice, rules, sites, trees }
+  Board { affected: Affected.new(lattice.size), lattice, rules, sites, trees }
 }
 
 fn make_sites<S: Owned + Copy>(lattice: Lattice, states: [S]) -> List<Site<S>> {
@@ -101,6 +103,172 @@ fn Board.candidate_at(self, rule: Size, place: Size) -> Candidate {
   }
 }
 
+// Deals the tickets from 0 up to the total rate to the possible events, as many to each as its
+// rate, and returns the rule and the place that hold this one.
+pub fn Board.pick(self, ticket: Weight) -> (Size, Size) {
+  claim result.0 < @trees.size and result.1 < @trees[result.0].rates.size
+  claim 0 <= ticket - first_ticket(@trees, result.0, result.1) < @trees[result.0].rates[result.1]
+
+  var rule: Size = 0, left = ticket
+  while left >= @trees[rule].total {
+    invariant rule <= @trees.size and @trees[..rule].sum(tree => tree.total) + left == ticket
+    decreases @trees.size - rule
+
+    left -= @trees[rule].total
+    rule += 1
+  }
+
+  (rule, @trees[rule].find(left).0)
+}
+
+// Fires the event that holds this ticket, and refreshes the rates that it may have changed.
+pub fn Board.fire(edit self, ticket: Weight) -> Candidate {
+  claim is_possible(old self, result) and is_outcome(old self, result, @sites)
+  claim identical(@lattice, old @lattice) and identical(@rules, old @rules)
+
+  (rule, place) = @pick(ticket)
+  fired = @candidate_at(rule, place)
+  spec before = @sites
+
+  @affected.clear()
+  match @rules[rule].action {
+    :on_site(action) => {
+      state = action.outcome(@sites[place])
+      set_state(edit @sites, edit @affected, @lattice, place, state)
+    }
+    :on_pair(action) => {
+      link = @lattice.links[place]
+      (from_state, to_state) = action.outcome(pair_at(@sites, link))
+      set_state(edit @sites, edit @affected, @lattice, link.from, from_state)
+      set_state(edit @sites, edit @affected, @lattice, link.to, to_state)
+    }
+  }
+
+  refresh(edit @trees, edit @affected, @rules, @lattice, @sites, proof_only(before))
+  fired
+}
+
+fn set_state<S: Owned + Copy>(
+  edit sites: List<Site<S>>,
+  edit affected: Affected,
+  lattice: Lattice,
+  index: Size,
+  state: S,
+) {
+  proved require are_in_step(sites, lattice), index < lattice.size
+  proved require affected.has_site.size == lattice.size
+
+  claim are_in_step(sites, lattice) and affected.has_site.size == lattice.size
+  claim every at, site in sites {
+    identical(site.state, if at == index { state } else { (old sites)[at].state })
+  }
+
+  claim every at, site in sites {
+    affected.has_site[at] or (not old affected.has_site[at] and identical(site, (old sites)[at]))
+  }
+
+  sites[index].state = state
+  spec before = sites
+  for at, id in lattice.links_into[index] {
+    invariant sites.size == before.size and every other, site in sites {
+      site.index == other
+        and identical(site.state, before[other].state)
+        and site.neighbors.size == before[other].neighbors.size
+        and (sees(lattice, other, index) or identical(site, before[other]))
+    }
+
+    invariant every other, link in lattice.links {
+      lattice.links_into[index][at..].has(other)
+        or identical(sites[link.from].neighbors[link.position], sites[link.to].state)
+    }
+
+    link = lattice.links[id]
+    sites[link.from].neighbors[link.position] = state
+  }
+
+  affected.add_around(lattice, index)
+}
+
+// Brings rates that were right for the sites as they were `before` up to date.
+fn refresh<S: Owned + Copy + Equal>(
+  edit trees: List<RateTree>,
+  edit affected: Affected,
+  rules: [Rule<S>],
+  lattice: Lattice,
+  sites: [Site<S>],
+  before: ProofOnly<List<Site<S>>>,
+) {
+  proved require trees.size == rules.size and sites.size == lattice.size
+  proved require differ_only_at(affected, sites, before)
+  proved require every at, rule in rules { is_fresh(trees[at].rates, rule, lattice, before) }
+
+  claim trees.size == rules.size and affected.has_site.size == lattice.size
+  claim every at, rule in rules { is_fresh(trees[at].rates, rule, lattice, sites) }
+
+  if rules.any(rule => rule.action is :on_pair(_)) { affected.find_links(lattice) }
+  for at, rule in rules {
+    invariant trees.size == rules.size
+    invariant every done in 0..at { is_fresh(trees[done].rates, rules[done], lattice, sites) }
+    invariant every left in at..rules.size { identical(trees[left], (old trees)[left]) }
+
+    match rule.action {
+      :on_site(action) => refresh_sites(edit trees[at], action, sites, affected.sites)
+      :on_pair(action) =>
+        refresh_links(edit trees[at], action, sites, lattice.links, affected.links)
+    }
+  }
+}
+
+fn refresh_sites<S: Owned + Equal>(
+  edit tree: RateTree,
+  action: SiteAction<S>,
+  sites: [Site<S>],
+  stale: [Size],
+) {
+  proved require tree.rates.size == sites.size
+  proved require every index, site in sites {
+    stale.has(index) or tree.rates[index] == action.rate_at(site)
+  }
+
+  claim tree.rates.size == sites.size
+  claim every index, site in sites { tree.rates[index] == action.rate_at(site) }
+
+  for at, index in stale {
+    invariant tree.rates.size == sites.size and every other, site in sites {
+      stale[at..].has(other) or tree.rates[other] == action.rate_at(site)
+    }
+
+    tree.set(index, action.rate_at(sites[index]))
+  }
+}
+
+fn refresh_links<S: Owned + Equal>(
+  edit tree: RateTree,
+  action: PairAction<S>,
+  sites: [Site<S>],
+  links: [Link],
+  stale: [Size],
+) {
+  proved require tree.rates.size == links.size
+  proved require every link in links { link.from < sites.size and link.to < sites.size }
+  proved require every id, link in links {
+    stale.has(id) or tree.rates[id] == action.rate_at(pair_at(sites, link))
+  }
+
+  claim tree.rates.size == links.size
+  claim every id, link in links { tree.rates[id] == action.rate_at(pair_at(sites, link)) }
+
+  for at, id in stale {
+    invariant tree.rates.size == links.size and every other, link in links {
+      stale[at..].has(other) or tree.rates[other] == action.rate_at(pair_at(sites, link))
+    }
+
+    tree.set(id, action.rate_at(pair_at(sites, links[id])))
+  }
+}
+
+// The claims above are written in terms of these definitions.
+
 // Each site has its own number, and the present state of each of its neighbors.
 spec fn are_in_step<S: Owned>(sites: [Site<S>], lattice: Lattice) -> Bool {
   sites.size == lattice.size
@@ -126,4 +294,59 @@ spec fn is_fresh<S: Owned + Copy + Equal>(
     :on_pair(action) => rates.size == lattice.links.size
       and every id, link in lattice.links { rates[id] == action.rate_at(pair_at(sites, link)) }
   }
+}
+
+spec fn differ_only_at<S: Owned>(affected: Affected, sites: [Site<S>], before: [Site<S>]) -> Bool {
+  before.size == sites.size == affected.has_site.size
+    and every index, site in sites { affected.has_site[index] or identical(site, before[index]) }
+}
+
+// How many tickets are held by the events that come before this one.
+spec fn first_ticket(trees: [RateTree], rule: Int, place: Int) -> Int {
+  require 0 <= rule < trees.size, 0 <= place <= trees[rule].rates.size
+
+  trees[..rule].sum(tree => tree.total) + trees[rule].rates[..place].sum()
+}
+
+// Asked afresh, the event's rule gives it this rate, which isn't 0.
+pub spec fn is_possible<S: Owned + Copy + Equal>(board: Board<S>, event: Candidate) -> Bool {
+  event.rate > 0
+    and event.rule < board.rules.size
+    and event.site < board.sites.size
+    and match board.rules[event.rule].action {
+      :on_site(action) =>
+        event.neighbor is none and event.rate == action.rate_at(board.sites[event.site])
+      :on_pair(action) => any link in board.lattice.links {
+        link.from == event.site
+          and event.neighbor == some(link.to)
+          and event.rate == action.rate_at(pair_at(board.sites, link))
+      }
+    }
+}
+
+// The event's sites have the states that its rule gives them, and the others are as they were.
+pub spec fn is_outcome<S: Owned + Copy + Equal>(
+  board: Board<S>,
+  event: Candidate,
+  after: [Site<S>],
+) -> Bool {
+  after.size == board.sites.size
+    and event.rule < board.rules.size
+    and event.site < after.size
+    and (every index, site in after {
+      index == event.site
+        or event.neighbor == some(index)
+        or identical(site.state, board.sites[index].state)
+    })
+    and match board.rules[event.rule].action {
+      :on_site(action) =>
+        identical(after[event.site].state, action.outcome(board.sites[event.site]))
+      :on_pair(action) => any link in board.lattice.links {
+        spec pair = pair_at(board.sites, link)
+        link.from == event.site
+          and event.neighbor == some(link.to)
+          and action.rate_at(pair) > 0
+          and identical((after[link.from].state, after[link.to].state), action.outcome(pair))
+      }
+    }
 }

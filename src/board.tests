@@ -30,3 +30,27 @@ test "a board with no sites or no rules has no events" {
   expect Board<Cell>.new(Lattice.new([]), [], line().rules).total_rate() == 0
   expect Board<Cell>.new(Lattice.new([[]]), [:atom], []).candidates() == []
 }
+
+fn Board.states(self) -> List<S> { @sites.map(site => site.state) }
+
+test "each event holds as many tickets as its rate" {
+  var fired = List<Candidate>()
+  for ticket in 0..36 {
+    var board = line()
+    fired.push(board.fire(ticket))
+  }
+
+  expect fired == line().candidates().flat_map(event => List.filled(event.rate, event))
+}
+
+test "firing an event changes its sites, and the events around them" {
+  var board = line()
+  expect board.fire(0) == Candidate { rule: 0, site: 0, neighbor: 1, rate: 2 }
+  expect board.states() == [:empty, :atom, :atom, :empty]
+  expect board.candidates() == [
+    Candidate { rule: 0, site: 1, neighbor: 0, rate: 2 },
+    Candidate { rule: 0, site: 2, neighbor: 3, rate: 2 },
+    Candidate { rule: 1, site: 0, neighbor: none, rate: 10 },
+    Candidate { rule: 1, site: 3, neighbor: none, rate: 10 },
+  ]
+}
