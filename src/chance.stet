@@ -1,0 +1,55 @@
+// Turns the user's random numbers into a choice of event and a wait.
+
+import random
+import ./rate_tree { Weight }
+
+// Supplies random numbers. A random.Rng is one.
+pub trait Source {
+  // Returns 64 random bits.
+  next_bits(edit self) -> u64
+}
+
+pub random.Rng is Source {
+  fn next_bits(edit self) -> u64 { @next() }
+}
+
+// Half of a 126-bit number. Two products of these can be added in an i128.
+type Half = i128 where 0 <= it < half_range
+
+const half_range: i128 = 1 << 63
+
+// Picks one of the tickets from 0 up to the total. It always takes two numbers, where trying again
+// after an uneven draw could go on forever with a poor source. In return, a ticket's chance may be
+// off by one in 2^126.
+pub fn draw_ticket(edit source: any Source, total: Weight) -> Weight {
+  require 0 < total < half_range * half_range
+
+  claim result < total
+
+  high = Half(source.next_bits() >> 1)
+  low = Half(source.next_bits() >> 1)
+  fraction_of(total, high, low)
+}
+
+// Multiplies the total by a fraction of 126 bits, and rounds down.
+fn fraction_of(total: Weight, high: Half, low: Half) -> Weight {
+  require total < half_range * half_range
+
+  spec whole = half_range * half_range
+  claim result * whole <= total * (high * half_range + low) < (result + 1) * whole
+
+  (total_high, total_low) = (total / half_range, total % half_range)
+  middle = total_high * low + total_low * high + total_low * low / half_range
+  total_high * high + middle / half_range
+}
+
+// Picks how long it will be until the next event, from the exponential distribution.
+pub fn draw_wait(edit source: any Source, total: Weight) -> F64 {
+  require total > 0
+
+  tested claim result > 0.0 and result.is_finite()
+
+  // The half keeps this away from both 0 and 1.
+  uniform = (F64(source.next_bits() >> 12) + 0.5) / F64(1 << 52)
+  -uniform.ln() / F64(total)
+}
