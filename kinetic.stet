@@ -2,8 +2,12 @@
 
 pub module
 
+import random
+import ./src/board { Board }
+import ./src/chance
 import ./src/lattice
 import ./src/rules
+import ./src/run { Run }
 
 pub type Lattice = lattice.Lattice
 pub type Axis = lattice.Axis
@@ -14,5 +18,84 @@ pub type Rule<S: Owned> = rules.Rule<S>
 pub type Site<S: Owned> = rules.Site<S>
 pub type Pair<S: Owned> = rules.Pair<S>
 
+pub type Candidate = board.Candidate
+pub trait Source = chance.Source
+
 // A rate that's the same everywhere. Pass it to a rule as `fixed(_, 5)`.
 pub fn fixed<Place>(_place: Place, rate: Rate) -> Rate { rate }
+
+// A lattice whose sites have states of type S, with its rules, its clock and its random numbers.
+pub type Simulation<S: Owned + Copy + Equal, R: Owned + Source = random.Rng> {
+  run: Run<S, R>,
+  pub readonly time: F64,
+}
+
+// An event that has fired. `rule` is a position in the list of rules, and `neighbor` is the second
+// site of a rule on pairs.
+pub data Event { time: F64, rule: Size, site: Size, neighbor: Size? }
+
+pub type Step = fired(Event) | frozen
+
+// A frozen lattice has no possible events, and has had none since the time of its last one.
+pub type Status = running | frozen(since: F64)
+
+pub data WrongStateCount { sites: Size, states: Size }
+
+WrongStateCount is Shown {
+  fn text(self) -> Text {
+    "the lattice needs {@sites.with_noun("state", "states")}, one for each site, and got {@states}"
+  }
+}
+
+// Starts a simulation at time 0, with one state for each site.
+pub fn start<S: Owned + Copy + Equal, R: Owned + Source>(
+  take lattice: Lattice,
+  states: [S],
+  take rules: List<Rule<S>>,
+  take source: R,
+) -> Simulation<S, R> fails WrongStateCount {
+  claim fails == (states.size != old lattice.size)
+
+  if states.size != lattice.size {
+    fail WrongStateCount { sites: lattice.size, states: states.size }
+  }
+
+  Simulation { run: Run.new(Board.new(lattice, states, rules), source), time: 0.0 }
+}
+
+// Moves the clock to the next event, and fires it. A frozen lattice is left as it is.
+pub fn Simulation.step(edit self) -> Step {
+  if @run.next is none { return :frozen }
+
+  Candidate { rule, site, neighbor, .. } = @run.step()
+  @time = @run.latest.time
+  :fired(Event { time: @time, rule, site, neighbor })
+}
+
+pub fn Simulation.status(self) -> Status {
+  if @run.next is none { :frozen(@run.latest.time) } else { :running }
+}
+
+pub fn Simulation.state(self, site: Int) -> read S {
+  require 0 <= site < @run.board.sites.size
+
+  @run.board.sites[site].state
+}
+
+pub fn Simulation.states(self) -> List<S> { @run.board.sites.map(site => site.state) }
+
+// Lists the events that are possible now, in order of their rules and then their sites.
+pub fn Simulation.candidates(self) -> List<Candidate> { @run.board.candidates() }
+
+// Returns the sum of the rates of the events that are possible now.
+pub fn Simulation.total_rate(self) -> i128 { @run.board.total_rate() }
+
+pub fn Simulation.event_count(self) -> Size { @run.event_count }
+
+// Returns how many events have fired, by the names of their rules. Rules that share a name share a
+// tally.
+pub fn Simulation.tallies(self) -> Map<Text, Int> {
+  var tallies = Map<Text, Int>()
+  for at, rule in @run.board.rules { tallies.get_or_insert(rule.name, 0) += @run.fired[at] }
+  tallies
+}

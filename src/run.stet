@@ -1,0 +1,52 @@
+// A run as it stood just after its latest event. Only an event changes it, so nothing that happens
+// between events, such as a snapshot, can alter its course.
+
+import ./board { Board, Candidate, is_outcome, is_possible }
+import ./chance { Source, draw_ticket, draw_wait }
+import ./instant { Instant }
+
+// The wait for the next event is drawn in advance, so that a pause doesn't use up a random number.
+// `next` is when that wait ends, and `fired` counts the events of each rule.
+pub type Run<S: Owned + Copy + Equal, R: Owned + Source> {
+  pub readonly board: Board<S>,
+  pub readonly latest: Instant,
+  pub readonly next: Instant?,
+  pub readonly fired: List<Size>,
+  pub readonly event_count: Size,
+  source: R,
+}
+  claim (@next is none) == (@board.trees.sum(tree => tree.total) == 0)
+  claim @fired.size == @board.rules.size and @event_count == @fired.sum()
+
+pub fn Run.new(take board: Board<S>, take source: R) -> Run<S, R> {
+  claim identical(result.board, old board) and result.event_count == 0
+
+  var numbers = source
+  latest = Instant.at(0.0)
+  next = schedule(board, latest, edit numbers)
+  fired = List.filled(board.rules.size, Size(0))
+  Run { board, latest, next, fired, event_count: 0, source: numbers }
+}
+
+// Fires the next event. The run mustn't be frozen.
+pub fn Run.step(edit self) -> Candidate {
+  claim is_possible(old @board, result) and is_outcome(old @board, result, @board.sites)
+  claim identical(some(@latest), old @next) and @event_count == old @event_count + 1
+  claim @fired == (old @fired).with_item_at(result.rule, old @fired[result.rule] + 1)
+
+  @latest = @next else panic("a frozen run isn't stepped")
+  event = @board.fire(draw_ticket(edit @source, @board.total_rate()))
+  @fired[event.rule] += 1
+  @event_count += 1
+  @next = schedule(@board, @latest, edit @source)
+  event
+}
+
+fn schedule<S: Owned + Copy + Equal>(
+  board: Board<S>,
+  now: Instant,
+  edit source: any Source,
+) -> Instant? {
+  total = board.total_rate()
+  if total == 0 { none } else { now.after(draw_wait(edit source, total)) }
+}
