@@ -3,7 +3,7 @@
 pub module
 
 import random
-import ./src/board { Board }
+import ./src/board { Board, frozen_at_zero_rate, is_outcome, is_possible }
 import ./src/chance
 import ./src/lattice
 import ./src/rules
@@ -65,6 +65,13 @@ pub fn start<S: Owned + Copy + Equal, R: Owned + Source>(
 
 // Moves the clock to the next event, and fires it. A frozen lattice is left as it is.
 pub fn Simulation.step(edit self) -> Step {
+  claim (result is :frozen) == (old self).has_no_events()
+  claim match result {
+    :fired(event) => is_by_the_rules(old @run.board, event, @run.board.sites)
+    :frozen => identical(self, old self)
+  }
+
+  proof frozen_at_zero_rate(@run.board)
   if @run.next is none { return :frozen }
 
   Candidate { rule, site, neighbor, .. } = @run.step()
@@ -73,6 +80,9 @@ pub fn Simulation.step(edit self) -> Step {
 }
 
 pub fn Simulation.status(self) -> Status {
+  claim (result is :frozen(_)) == @has_no_events()
+
+  proof frozen_at_zero_rate(@run.board)
   if @run.next is none { :frozen(@run.latest.time) } else { :running }
 }
 
@@ -85,7 +95,12 @@ pub fn Simulation.state(self, site: Int) -> read S {
 pub fn Simulation.states(self) -> List<S> { @run.board.sites.map(site => site.state) }
 
 // Lists the events that are possible now, in order of their rules and then their sites.
-pub fn Simulation.candidates(self) -> List<Candidate> { @run.board.candidates() }
+pub fn Simulation.candidates(self) -> List<Candidate> {
+  claim every event: Candidate { result.has(event) == is_possible(@run.board, event) }
+  claim result.sum(event => event.rate) == @total_rate()
+
+  @run.board.candidates()
+}
 
 // Returns the sum of the rates of the events that are possible now.
 pub fn Simulation.total_rate(self) -> i128 { @run.board.total_rate() }
@@ -98,4 +113,23 @@ pub fn Simulation.tallies(self) -> Map<Text, Int> {
   var tallies = Map<Text, Int>()
   for at, rule in @run.board.rules { tallies.get_or_insert(rule.name, 0) += @run.fired[at] }
   tallies
+}
+
+// The claims above are written in terms of these definitions.
+
+spec fn Simulation.has_no_events(self) -> Bool {
+  every event: Candidate { not is_possible(@run.board, event) }
+}
+
+// The event was possible on this board, and leaves these sites.
+spec fn is_by_the_rules<S: Owned + Copy + Equal>(
+  before: Board<S>,
+  event: Event,
+  after: [Site<S>],
+) -> Bool {
+  any fired: Candidate {
+    (fired.rule, fired.site, fired.neighbor) == (event.rule, event.site, event.neighbor)
+      and is_possible(before, fired)
+      and is_outcome(before, fired, after)
+  }
 }

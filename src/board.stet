@@ -82,11 +82,48 @@ pub fn Board.total_rate(self) -> Weight {
 
 // Lists the events that are possible now, in order of their rules and then their sites.
 pub fn Board.candidates(self) -> List<Candidate> {
+  claim every event in result { is_possible(self, event) }
+  claim every event: Candidate {
+    if is_possible(self, event) { result.has(event) }
+  }
+
+  claim result.sum(event => event.rate) == @trees.sum(tree => tree.total)
+
   var candidates = List<Candidate>()
-  for rule, tree in @trees {
-    for place, rate in tree.rates {
-      if rate > 0 { candidates.push(@candidate_at(rule, place)) }
+  for rule in 0..@rules.size {
+    invariant every event in candidates { is_possible(self, event) }
+    invariant every event: Candidate {
+      if event.rule < rule and is_possible(self, event) { candidates.has(event) }
     }
+
+    invariant candidates.sum(event => event.rate) == @trees[..rule].sum(tree => tree.total)
+
+    candidates.append(@candidates_of(rule))
+  }
+
+  candidates
+}
+
+fn Board.candidates_of(self, rule: Size) -> List<Candidate> {
+  proved require rule < @rules.size
+
+  claim every event in result { is_possible(self, event) }
+  claim every event: Candidate {
+    if event.rule == rule and is_possible(self, event) { result.has(event) }
+  }
+
+  claim result.sum(event => event.rate) == @trees[rule].total
+
+  var candidates = List<Candidate>()
+  for place, rate in @trees[rule].rates {
+    invariant every event in candidates { is_possible(self, event) }
+    invariant every done in 0..place {
+      if @trees[rule].rates[done] > 0 { candidates.has(@candidate_at(rule, done)) }
+    }
+
+    invariant candidates.sum(event => event.rate) == @trees[rule].rates[..place].sum()
+
+    if rate > 0 { candidates.push(@candidate_at(rule, place)) }
   }
 
   candidates
@@ -349,4 +386,15 @@ pub spec fn is_outcome<S: Owned + Copy + Equal>(
           and identical((after[link.from].state, after[link.to].state), action.outcome(pair))
       }
     }
+}
+
+pub proof fn frozen_at_zero_rate<S: Owned + Copy + Equal>(board: Board<S>) {
+  claim (board.trees.sum(tree => tree.total) == 0)
+    == every event: Candidate { not is_possible(board, event) }
+
+  if board.trees.find_where(tree => tree.total > 0) is some(rule) {
+    if board.trees[rule].rates.find_where(rate => rate > 0) is some(place) {
+      prove is_possible(board, board.candidate_at(rule, place))
+    }
+  }
 }
