@@ -25,10 +25,14 @@ pub trait Source = chance.Source
 pub fn fixed<Place>(_place: Place, rate: Rate) -> Rate { rate }
 
 // A lattice whose sites have states of type S, with its rules, its clock and its random numbers.
-pub type Simulation<S: Owned + Copy + Equal, R: Owned + Source = random.Rng> {
+pub type Simulation<S: Owned + Copy + Equal, R: Owned + Copy + Source = random.Rng> {
   run: Run<S, R>,
   pub readonly time: F64,
+  origin: ProofOnly<Run<S, R>>,
 }
+  // Whatever pauses and snapshots there were, the run is just where plain steps would have put it.
+  claim identical(some(@run), @origin.after_steps(@run.event_count))
+  claim every method { identical(@origin, old @origin) }
 
 // An event that has fired. `rule` is a position in the list of rules, and `neighbor` is the second
 // site of a rule on pairs.
@@ -39,6 +43,18 @@ pub type Step = fired(Event) | frozen
 // A frozen lattice has no possible events, and has had none since the time of its last one.
 pub type Status = running | frozen(since: F64)
 
+// The lattice at one moment, and what had happened up to then.
+pub data Snapshot<S: Owned> { time: F64, status: Status, states: List<S>, tallies: Map<Text, Int> }
+
+// A time that isn't finite, or is before the earliest that the clock could still stop at.
+pub data BadTime { time: F64, earliest: F64 }
+
+BadTime is Shown {
+  fn text(self) -> Text {
+    "can't run until {@time}: it has to be a finite time from {@earliest} on"
+  }
+}
+
 pub data WrongStateCount { sites: Size, states: Size }
 
 WrongStateCount is Shown {
@@ -48,7 +64,7 @@ WrongStateCount is Shown {
 }
 
 // Starts a simulation at time 0, with one state for each site.
-pub fn start<S: Owned + Copy + Equal, R: Owned + Source>(
+pub fn start<S: Owned + Copy + Equal, R: Owned + Copy + Source>(
   take lattice: Lattice,
   states: [S],
   take rules: List<Rule<S>>,
@@ -60,7 +76,8 @@ pub fn start<S: Owned + Copy + Equal, R: Owned + Source>(
     fail WrongStateCount { sites: lattice.size, states: states.size }
   }
 
-  Simulation { run: Run.new(Board.new(lattice, states, rules), source), time: 0.0 }
+  run = Run.new(Board.new(lattice, states, rules), source)
+  Simulation { origin: proof_only(run), run, time: 0.0 }
 }
 
 // Moves the clock to the next event, and fires it. A frozen lattice is left as it is.
@@ -78,6 +95,58 @@ pub fn Simulation.step(edit self) -> Step {
   @time = @run.latest.time
   :fired(Event { time: @time, rule, site, neighbor })
 }
+
+// Fires every event up to and including this time, and stops the clock there, even if the lattice
+// froze earlier.
+pub fn Simulation.run_until(edit self, time: F64) fails BadTime {
+  claim succeeds == (time.is_finite() and time >= old @time)
+  claim if fails {
+    identical(self, old self)
+  } else {
+    @time == time and @is_just_at(old self, time)
+  }
+
+  check_time(time, @time)
+  while @run.has_event_by(time) {
+    invariant identical(some(@run), @origin.after_steps(@run.event_count))
+    invariant identical(@run, old @run) or @run.latest.time <= time
+
+    _ = @run.step()
+  }
+
+  @time = time
+}
+
+fn check_time(time: F64, earliest: F64) fails BadTime {
+  if not (time.is_finite() and time >= earliest) { fail BadTime { time, earliest } }
+}
+
+// Runs to each of these times in turn, and takes a snapshot there. If the times aren't in order, it
+// fails before it runs anything.
+pub fn Simulation.snapshots_at(edit self, times: [F64]) -> List<Snapshot<S>> fails BadTime {
+  claim if succeeds {
+    result.size == times.size and every at, time in times { result[at].time == time }
+  }
+
+  for at, time in times {
+    check_time(time, if at == 0 { @time } else { times[at - 1] })
+  }
+
+  var snapshots = List<Snapshot<S>>()
+  for time in times {
+    @run_until(time)
+    snapshots.push(@snapshot())
+  }
+
+  snapshots
+}
+
+pub fn Simulation.snapshot(self) -> Snapshot<S> {
+  Snapshot { time: @time, status: @status(), states: @states(), tallies: @tallies() }
+}
+
+// Returns when the next event will fire, or none if the lattice is frozen.
+pub fn Simulation.next_event_time(self) -> F64? { @run.next?.time }
 
 pub fn Simulation.status(self) -> Status {
   claim (result is :frozen(_)) == @has_no_events()
@@ -97,7 +166,7 @@ pub fn Simulation.states(self) -> List<S> { @run.board.sites.map(site => site.st
 // Lists the events that are possible now, in order of their rules and then their sites.
 pub fn Simulation.candidates(self) -> List<Candidate> {
   claim every event: Candidate { result.has(event) == is_possible(@run.board, event) }
-  claim result.sum(event => event.rate) == @total_rate()
+  claim result.sum(event => event.rate) == @run.board.trees.sum(tree => tree.total)
 
   @run.board.candidates()
 }
@@ -132,4 +201,10 @@ spec fn is_by_the_rules<S: Owned + Copy + Equal>(
       and is_possible(before, fired)
       and is_outcome(before, fired, after)
   }
+}
+
+// The next event is after this time, and the last one to fire, if any did, wasn't.
+spec fn Simulation.is_just_at(self, before: Simulation<S, R>, time: F64) -> Bool {
+  not (@run.next is some(next) and next.time <= time)
+    and (identical(@run, before.run) or @run.latest.time <= time)
 }

@@ -7,7 +7,7 @@ import ./instant { Instant }
 
 // The wait for the next event is drawn in advance, so that a pause doesn't use up a random number.
 // `next` is when that wait ends, and `fired` counts the events of each rule.
-pub type Run<S: Owned + Copy + Equal, R: Owned + Source> {
+pub type Run<S: Owned + Copy + Equal, R: Owned + Copy + Source> {
   pub readonly board: Board<S>,
   pub readonly latest: Instant,
   pub readonly next: Instant?,
@@ -42,6 +42,8 @@ pub fn Run.step(edit self) -> Candidate {
   event
 }
 
+pub fn Run.has_event_by(self, time: F64) -> Bool { @next is some(next) and next.time <= time }
+
 fn schedule<S: Owned + Copy + Equal>(
   board: Board<S>,
   now: Instant,
@@ -49,4 +51,17 @@ fn schedule<S: Owned + Copy + Equal>(
 ) -> Instant? {
   total = board.total_rate()
   if total == 0 { none } else { now.after(draw_wait(edit source, total)) }
+}
+
+// The run that this many steps lead to, with nothing done in between.
+pub spec fn Run.after_steps(self, count: Int) -> Run<S, R>? {
+  if count <= 0 { self } else { stepped(try @after_steps(count - 1)) }
+}
+
+// A claim can't call a method that edits, so it calls this. To a proof, the result is none if the
+// step doesn't return.
+fn stepped<S: Owned + Copy + Equal, R: Owned + Copy + Source>(run: Run<S, R>) -> Run<S, R>? {
+  var after = run
+  _ = after.step()
+  after
 }
