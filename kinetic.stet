@@ -5,6 +5,7 @@ pub module
 import random
 import ./src/board { Board, frozen_at_zero_rate, is_outcome, is_possible }
 import ./src/chance
+import ./src/instant { Instant }
 import ./src/lattice
 import ./src/rules
 import ./src/run { Run }
@@ -25,10 +26,12 @@ pub trait Source = chance.Source
 pub fn fixed<Place>(_place: Place, rate: Rate) -> Rate { rate }
 
 // A lattice whose sites have states of type S, with its rules, its clock and its random numbers.
-pub type Simulation<S: Owned + Copy + Equal, R: Owned + Copy + Source = random.Rng> {
-  run: Run<S, R>,
+// Time is added up by groups of type G, which are the states themselves unless `start_grouped` made
+// it.
+pub type Simulation<S: Owned + Copy + Equal, G: Owned + Copy + Key, R: Owned + Copy + Source = random.Rng> {
+  run: Run<S, G, R>,
   pub readonly time: F64,
-  origin: ProofOnly<Run<S, R>>,
+  origin: ProofOnly<Run<S, G, R>>,
 }
   // Whatever pauses and snapshots there were, the run is just where plain steps would have put it.
   claim identical(some(@run), @origin.after_steps(@run.event_count))
@@ -44,7 +47,14 @@ pub type Step = fired(Event) | frozen
 pub type Status = running | frozen(since: F64)
 
 // The lattice at one moment, and what had happened up to then.
-pub data Snapshot<S: Owned> { time: F64, status: Status, states: List<S>, tallies: Map<Text, Int> }
+pub data Snapshot<S: Owned, G: Owned + Key> {
+  time: F64,
+  status: Status,
+  states: List<S>,
+  tallies: Map<Text, Int>,
+  populations: Map<G, Int>,
+  time_in_states: Map<G, F64>,
+}
 
 // A time that isn't finite, or is before the earliest that the clock could still stop at.
 pub data BadTime { time: F64, earliest: F64 }
@@ -64,19 +74,33 @@ WrongStateCount is Shown {
 }
 
 // Starts a simulation at time 0, with one state for each site.
-pub fn start<S: Owned + Copy + Equal, R: Owned + Copy + Source>(
+pub fn start<S: Owned + Copy + Key, R: Owned + Copy + Source>(
   take lattice: Lattice,
   states: [S],
   take rules: List<Rule<S>>,
   take source: R,
-) -> Simulation<S, R> fails WrongStateCount {
+) -> Simulation<S, S, R> fails WrongStateCount {
+  start_grouped(lattice, states, rules, source, itself)
+}
+
+fn itself<S: Copy>(state: S) -> S { state }
+
+// Like `start`, but it counts sites and adds up time by groups of states. It's for states that
+// can't be a Map's keys, such as floats, or that have too many values to keep a total for each.
+pub fn start_grouped<S: Owned + Copy + Equal, G: Owned + Copy + Key, R: Owned + Copy + Source>(
+  take lattice: Lattice,
+  states: [S],
+  take rules: List<Rule<S>>,
+  take source: R,
+  take group_of: fn(S) -> G,
+) -> Simulation<S, G, R> fails WrongStateCount {
   claim fails == (states.size != old lattice.size)
 
   if states.size != lattice.size {
     fail WrongStateCount { sites: lattice.size, states: states.size }
   }
 
-  run = Run.new(Board.new(lattice, states, rules), source)
+  run = Run.new(Board.new(lattice, states, rules), group_of, source)
   Simulation { origin: proof_only(run), run, time: 0.0 }
 }
 
@@ -123,7 +147,7 @@ fn check_time(time: F64, earliest: F64) fails BadTime {
 
 // Runs to each of these times in turn, and takes a snapshot there. If the times aren't in order, it
 // fails before it runs anything.
-pub fn Simulation.snapshots_at(edit self, times: [F64]) -> List<Snapshot<S>> fails BadTime {
+pub fn Simulation.snapshots_at(edit self, times: [F64]) -> List<Snapshot<S, G>> fails BadTime {
   claim if succeeds {
     result.size == times.size and every at, time in times { result[at].time == time }
   }
@@ -132,7 +156,7 @@ pub fn Simulation.snapshots_at(edit self, times: [F64]) -> List<Snapshot<S>> fai
     check_time(time, if at == 0 { @time } else { times[at - 1] })
   }
 
-  var snapshots = List<Snapshot<S>>()
+  var snapshots = List<Snapshot<S, G>>()
   for time in times {
     @run_until(time)
     snapshots.push(@snapshot())
@@ -141,8 +165,15 @@ pub fn Simulation.snapshots_at(edit self, times: [F64]) -> List<Snapshot<S>> fai
   snapshots
 }
 
-pub fn Simulation.snapshot(self) -> Snapshot<S> {
-  Snapshot { time: @time, status: @status(), states: @states(), tallies: @tallies() }
+pub fn Simulation.snapshot(self) -> Snapshot<S, G> {
+  Snapshot {
+    time: @time,
+    status: @status(),
+    states: @states(),
+    tallies: @tallies(),
+    populations: @populations(),
+    time_in_states: @time_in_states(),
+  }
 }
 
 // Returns when the next event will fire, or none if the lattice is frozen.
@@ -184,6 +215,15 @@ pub fn Simulation.tallies(self) -> Map<Text, Int> {
   tallies
 }
 
+// Returns how many sites are now in each state that any site has ever been in.
+pub fn Simulation.populations(self) -> Map<G, Int> { @run.occupancy.counts() }
+
+// Returns the time spent so far in each state that any site has been in, added up over the sites.
+pub fn Simulation.time_in_states(self) -> Map<G, F64> {
+  // At an event, @time is rounded, and may be slightly before the event's own instant.
+  @run.occupancy.times(if @time > @run.latest.time { Instant.at(@time) } else { @run.latest })
+}
+
 // The claims above are written in terms of these definitions.
 
 spec fn Simulation.has_no_events(self) -> Bool {
@@ -204,7 +244,7 @@ spec fn is_by_the_rules<S: Owned + Copy + Equal>(
 }
 
 // The next event is after this time, and the last one to fire, if any did, wasn't.
-spec fn Simulation.is_just_at(self, before: Simulation<S, R>, time: F64) -> Bool {
+spec fn Simulation.is_just_at(self, before: Simulation<S, G, R>, time: F64) -> Bool {
   not (@run.next is some(next) and next.time <= time)
     and (identical(@run, before.run) or @run.latest.time <= time)
 }

@@ -1,6 +1,6 @@
 type Cell = empty | atom
 
-fn decay(sites: Size, rate: Rate = 1) -> Simulation<Cell> {
+fn decay(sites: Size, rate: Rate = 1) -> Simulation<Cell, Cell> {
   rule = Rule.convert("decay", Cell.atom, Cell.empty, fixed(_, rate))
   start(Lattice.grid([:walled(sites)]), List.filled(sites, Cell.atom), [rule], random.new(1))
 }
@@ -77,7 +77,7 @@ test "the supplied numbers decide the wait, and then the event" {
 }
 
 // Atoms hop around a ring until they've all evaporated, which takes until about time 3.
-fn evaporation(seed: u32) -> Simulation<Cell> {
+fn evaporation(seed: u32) -> Simulation<Cell, Cell> {
   events: List<Rule<Cell>> = [
     Rule.hop("hop", :empty, fixed(_, 4)),
     Rule.convert("evaporate", :atom, :empty, fixed(_, 1)),
@@ -98,6 +98,11 @@ test "a snapshot shows what plain steps had done by its time" (seed: u32, ticks:
   // The rest of the run is the same too.
   while plain.step() is :fired(event) { expect watched.step() == :fired(event) }
   expect watched.step() == :frozen
+
+  // So are its totals, to the last bit.
+  watched.run_until(100.0)
+  plain.run_until(100.0)
+  expect watched.snapshot() == plain.snapshot()
 }
 
 test "an event at exactly the time of a snapshot is in it" {
@@ -133,4 +138,51 @@ test "a time that's out of order is explained" {
   var simulation = decay(1), message = ""
   _ = simulation.snapshots_at([2.0, 1.5]) catch e { message = "{e}" }
   expect message == "can't run until 1.5: it has to be a finite time from 2 on"
+}
+
+test "time in a state includes the time since the last event" {
+  var simulation = decay(1)
+  lifetime = simulation.next_event_time() else panic("it isn't frozen")
+  snapshots = simulation.snapshots_at([lifetime / 2.0, 100.0])
+  expect snapshots[0].time_in_states == Map.of_pairs([(Cell.atom, lifetime / 2.0)])
+  expect snapshots[1].time_in_states
+    == Map.of_pairs([(Cell.atom, lifetime), (Cell.empty, 100.0 - lifetime)])
+
+  expect snapshots[1].populations == Map.of_pairs([(Cell.atom, 0), (Cell.empty, 1)])
+}
+
+test "a state that's too brief to move the clock still gets its time" {
+  flicker: List<Rule<Cell>> = [
+    Rule.convert("land", :empty, :atom, fixed(_, 1)),
+    Rule.convert("leave", :atom, :empty, fixed(_, 1_000_000_000_000_000_000)),
+  ]
+
+  var simulation = start(Lattice.new([[]]), [Cell.empty], flicker, random.new(1))
+  while simulation.event_count() < 20_000 {
+    _ = simulation.step()
+    expect simulation.time_in_states()[:atom] >= 0.0
+  }
+
+  // There were 10,000 visits of about 1e-18 each, so the standard error is 1%.
+  expect 0.96e-14 < simulation.time_in_states()[:atom] < 1.04e-14
+}
+
+fn meet_halfway(pair: Pair<F64>) -> (F64, F64) {
+  middle = (pair.from.state + pair.to.state) / 2.0
+  (middle, middle)
+}
+
+fn disagreement(pair: Pair<F64>) -> Rate { Int(pair.from.state != pair.to.state) }
+fn is_in_favor(opinion: F64) -> Bool { opinion > 0.5 }
+
+test "states that are floats are added up by their groups" {
+  talk = Rule.on_pair("talk", meet_halfway, disagreement)
+  line = Lattice.grid([:walled(2)])
+  var simulation = start_grouped(line, [0.25, 1.0], [talk], random.new(1), is_in_favor)
+  simulation.run_until(50.0)
+
+  :frozen(agreed) = simulation.status() else panic("they still disagree")
+  expect simulation.states() == [0.625, 0.625]
+  expect simulation.populations() == Map.of_pairs([(false, 0), (true, 2)])
+  expect simulation.time_in_states()[false] == agreed
 }

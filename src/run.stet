@@ -4,28 +4,34 @@
 import ./board { Board, Candidate, is_outcome, is_possible }
 import ./chance { Source, draw_ticket, draw_wait }
 import ./instant { Instant }
+import ./occupancy { Occupancy }
 
 // The wait for the next event is drawn in advance, so that a pause doesn't use up a random number.
 // `next` is when that wait ends, and `fired` counts the events of each rule.
-pub type Run<S: Owned + Copy + Equal, R: Owned + Copy + Source> {
+pub type Run<S: Owned + Copy + Equal, G: Owned + Copy + Key, R: Owned + Copy + Source> {
   pub readonly board: Board<S>,
   pub readonly latest: Instant,
   pub readonly next: Instant?,
   pub readonly fired: List<Size>,
   pub readonly event_count: Size,
+  pub readonly occupancy: Occupancy<G>,
+  group_of: fn(S) -> G,
   source: R,
 }
   claim (@next is none) == (@board.trees.sum(tree => tree.total) == 0)
   claim @fired.size == @board.rules.size and @event_count == @fired.sum()
+  claim @occupancy.site_count() == @board.sites.size
+  claim every index, site in @board.sites { @occupancy.has_site_in(index, @group_of(site.state)) }
 
-pub fn Run.new(take board: Board<S>, take source: R) -> Run<S, R> {
+pub fn Run.new(take board: Board<S>, take group_of: fn(S) -> G, take source: R) -> Run<S, G, R> {
   claim identical(result.board, old board) and result.event_count == 0
 
   var numbers = source
   latest = Instant.at(0.0)
   next = schedule(board, latest, edit numbers)
   fired = List.filled(board.rules.size, Size(0))
-  Run { board, latest, next, fired, event_count: 0, source: numbers }
+  occupancy = Occupancy.new(board.sites.map(site => group_of(site.state)))
+  Run { board, latest, next, fired, event_count: 0, occupancy, group_of, source: numbers }
 }
 
 // Fires the next event. The run mustn't be frozen.
@@ -36,6 +42,11 @@ pub fn Run.step(edit self) -> Candidate {
 
   @latest = @next else panic("a frozen run isn't stepped")
   event = @board.fire(draw_ticket(edit @source, @board.total_rate()))
+  @occupancy.move(event.site, @group_of(@board.sites[event.site].state), @latest)
+  if event.neighbor is some(neighbor) {
+    @occupancy.move(neighbor, @group_of(@board.sites[neighbor].state), @latest)
+  }
+
   @fired[event.rule] += 1
   @event_count += 1
   @next = schedule(@board, @latest, edit @source)
@@ -54,13 +65,15 @@ fn schedule<S: Owned + Copy + Equal>(
 }
 
 // The run that this many steps lead to, with nothing done in between.
-pub spec fn Run.after_steps(self, count: Int) -> Run<S, R>? {
+pub spec fn Run.after_steps(self, count: Int) -> Run<S, G, R>? {
   if count <= 0 { self } else { stepped(try @after_steps(count - 1)) }
 }
 
 // A claim can't call a method that edits, so it calls this. To a proof, the result is none if the
 // step doesn't return.
-fn stepped<S: Owned + Copy + Equal, R: Owned + Copy + Source>(run: Run<S, R>) -> Run<S, R>? {
+fn stepped<S: Owned + Copy + Equal, G: Owned + Copy + Key, R: Owned + Copy + Source>(
+  run: Run<S, G, R>,
+) -> Run<S, G, R>? {
   var after = run
   _ = after.step()
   after

@@ -114,6 +114,7 @@ test "a run matches the model, event for event" (seed: u32, size: SiteCount, kin
   var simulation = kinetic.start(Lattice.new(model.neighbors), model.states, rules, rng)
 
   var time = 0.0, tallies = Map.of(model.kinds, kind => (copy kind.name, 0))
+  var time_in = [0.0; 3]
   for _ in 0..30 {
     moves = model.scan()
     total = moves.sum(move => move.candidate.rate)
@@ -122,7 +123,10 @@ test "a run matches the model, event for event" (seed: u32, size: SiteCount, kin
     expect (simulation.status() is :frozen(_)) == moves.is_empty()
     if moves.is_empty() { break }
 
-    time -= next_fraction(edit rng).ln() / F64(total)
+    wait = -next_fraction(edit rng).ln() / F64(total)
+    time += wait
+    for state in model.states { time_in[Int(state)] += wait }
+
     Move { candidate, states } = pick(moves, next_fraction(edit rng))
     _ = rng.next()  // The third number only refines the second.
     model.states = states
@@ -132,5 +136,10 @@ test "a run matches the model, event for event" (seed: u32, size: SiteCount, kin
     expect (event.rule, event.site) == (candidate.rule, candidate.site)
     expect event.neighbor == candidate.neighbor and (event.time - time).abs() < 1e-9
     expect simulation.states() == model.states and simulation.tallies() == tallies
+    for state in Cell.all {
+      // A state that no site has been in isn't listed.
+      expect (simulation.populations().get(state) else 0) == states.count(other => other == state)
+      expect ((simulation.time_in_states().get(state) else 0.0) - time_in[Int(state)]).abs() < 1e-9
+    }
   }
 }
