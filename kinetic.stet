@@ -3,7 +3,7 @@
 pub module
 
 import random
-import ./src/board { Board, frozen_at_zero_rate, is_outcome, is_possible }
+import ./src/board { Board, frozen_at_zero_rate, has_no_events, is_outcome, is_possible }
 import ./src/chance
 import ./src/instant { Instant }
 import ./src/lattice
@@ -106,7 +106,7 @@ pub fn start_grouped<S: Owned + Copy + Equal, G: Owned + Copy + Key, R: Owned + 
 
 // Moves the clock to the next event, and fires it. A frozen lattice is left as it is.
 pub fn Simulation.step(edit self) -> Step {
-  claim (result is :frozen) == (old self).has_no_events()
+  claim (result is :frozen) == has_no_events(old @run.board)
   claim match result {
     :fired(event) => is_by_the_rules(old @run.board, event, @run.board.sites)
     :frozen => identical(self, old self)
@@ -180,7 +180,7 @@ pub fn Simulation.snapshot(self) -> Snapshot<S, G> {
 pub fn Simulation.next_event_time(self) -> F64? { @run.next?.time }
 
 pub fn Simulation.status(self) -> Status {
-  claim (result is :frozen(_)) == @has_no_events()
+  claim (result is :frozen(_)) == has_no_events(@run.board)
 
   proof frozen_at_zero_rate(@run.board)
   if @run.next is none { :frozen(@run.latest.time) } else { :running }
@@ -225,10 +225,6 @@ pub fn Simulation.time_in_states(self) -> Map<G, F64> {
 }
 
 // The claims above are written in terms of these definitions.
-
-spec fn Simulation.has_no_events(self) -> Bool {
-  every event: Candidate { not is_possible(@run.board, event) }
-}
 
 // The event was possible on this board, and leaves these sites.
 spec fn is_by_the_rules<S: Owned + Copy + Equal>(

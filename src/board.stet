@@ -388,13 +388,22 @@ pub spec fn is_outcome<S: Owned + Copy + Equal>(
     }
 }
 
-pub proof fn frozen_at_zero_rate<S: Owned + Copy + Equal>(board: Board<S>) {
-  claim (board.trees.sum(tree => tree.total) == 0)
-    == every event: Candidate { not is_possible(board, event) }
-
-  if board.trees.find_where(tree => tree.total > 0) is some(rule) {
-    if board.trees[rule].rates.find_where(rate => rate > 0) is some(place) {
-      prove is_possible(board, board.candidate_at(rule, place))
+// Asked afresh, each rule gives a rate of 0 at every place.
+pub spec fn has_no_events<S: Owned + Copy + Equal>(board: Board<S>) -> Bool {
+  every rule in board.rules {
+    match rule.action {
+      :on_site(action) => every site in board.sites { action.rate_at(site) == 0 }
+      :on_pair(action) => every link in board.lattice.links {
+        action.rate_at(pair_at(board.sites, link)) == 0
+      }
     }
+  }
+}
+
+pub proof fn frozen_at_zero_rate<S: Owned + Copy + Equal>(board: Board<S>) {
+  claim (board.trees.sum(tree => tree.total) == 0) == has_no_events(board)
+
+  prove (board.trees.sum(tree => tree.total) == 0) == every tree in board.trees {
+    every rate in tree.rates { rate == 0 }
   }
 }

@@ -15,13 +15,20 @@ pub type Run<S: Owned + Copy + Equal, G: Owned + Copy + Key, R: Owned + Copy + S
   pub readonly fired: List<Size>,
   pub readonly event_count: Size,
   pub readonly occupancy: Occupancy<G>,
-  group_of: fn(S) -> G,
+  grouping: Grouping<S, G>,
   source: R,
 }
   claim (@next is none) == (@board.trees.sum(tree => tree.total) == 0)
   claim @fired.size == @board.rules.size and @event_count == @fired.sum()
   claim @occupancy.site_count() == @board.sites.size
-  claim every index, site in @board.sites { @occupancy.has_site_in(index, @group_of(site.state)) }
+  claim every index, site in @board.sites {
+    @occupancy.has_site_in(index, @grouping.of(site.state))
+  }
+
+// A type's claim can only call the stored function through an ordinary one, such as `of`.
+type Grouping<S: Owned, G: Owned> { group_of: fn(S) -> G }
+
+fn Grouping.of(self, state: S) -> G { @group_of(state) }
 
 pub fn Run.new(take board: Board<S>, take group_of: fn(S) -> G, take source: R) -> Run<S, G, R> {
   claim identical(result.board, old board) and result.event_count == 0
@@ -30,8 +37,9 @@ pub fn Run.new(take board: Board<S>, take group_of: fn(S) -> G, take source: R) 
   latest = Instant.at(0.0)
   next = schedule(board, latest, edit numbers)
   fired = List.filled(board.rules.size, Size(0))
-  occupancy = Occupancy.new(board.sites.map(site => group_of(site.state)))
-  Run { board, latest, next, fired, event_count: 0, occupancy, group_of, source: numbers }
+  grouping = Grouping { group_of }
+  occupancy = Occupancy.new(board.sites.map(site => grouping.of(site.state)))
+  Run { board, latest, next, fired, event_count: 0, occupancy, grouping, source: numbers }
 }
 
 // Fires the next event. The run mustn't be frozen.
@@ -42,9 +50,9 @@ pub fn Run.step(edit self) -> Candidate {
 
   @latest = @next else panic("a frozen run isn't stepped")
   event = @board.fire(draw_ticket(edit @source, @board.total_rate()))
-  @occupancy.move(event.site, @group_of(@board.sites[event.site].state), @latest)
+  @occupancy.move(event.site, @grouping.of(@board.sites[event.site].state), @latest)
   if event.neighbor is some(neighbor) {
-    @occupancy.move(neighbor, @group_of(@board.sites[neighbor].state), @latest)
+    @occupancy.move(neighbor, @grouping.of(@board.sites[neighbor].state), @latest)
   }
 
   @fired[event.rule] += 1
