@@ -203,7 +203,11 @@ pub fn Simulation.candidates(self) -> List<Candidate> {
 }
 
 // Returns the sum of the rates of the events that are possible now.
-pub fn Simulation.total_rate(self) -> i128 { @run.board.total_rate() }
+pub fn Simulation.total_rate(self) -> i128 {
+  claim result == @run.board.trees.sum(tree => tree.rates.sum())
+
+  @run.board.total_rate()
+}
 
 pub fn Simulation.event_count(self) -> Size { @run.event_count }
 

@@ -71,6 +71,9 @@ fn scan<S: Owned + Copy + Equal>(
 }
 
 fn pair_at<S: Owned>(sites: [Site<S>], link: Link) -> Pair<S> {
+  claim identical(result.from, sites[link.from]) and identical(result.to, sites[link.to])
+  claim result.position == link.position
+
   Pair { from: sites[link.from], to: sites[link.to], position: link.position }
 }
 
@@ -160,6 +163,9 @@ pub fn Board.pick(self, ticket: Weight) -> (Size, Size) {
 
 // Fires the event that holds this ticket, and refreshes the rates that it may have changed.
 pub fn Board.fire(edit self, ticket: Weight) -> Candidate {
+  claim (old self).pick(ticket) is (its_rule, its_place)
+    and result == (old self).candidate_at(its_rule, its_place)
+
   claim is_possible(old self, result) and is_outcome(old self, result, @sites)
   claim identical(@lattice, old @lattice) and identical(@rules, old @rules)
 

@@ -96,21 +96,31 @@ pub fn Rule.react<S: Owned + Copy + Equal>(
 }
 
 // Any site whose rate is above 0 takes the state that `becomes` returns.
-pub fn Rule.on_site(
+pub fn Rule.on_site<S: Owned + Copy + Equal>(
   name: Str,
   take becomes: fn(Site<S>) -> S,
   take rate: fn(Site<S>) -> Rate,
 ) -> Rule<S> {
+  claim result.action is :on_site(action) and every site: Site<S> {
+    action.rate_at(site) == (old rate)(site)
+      and identical(action.outcome(site), (old becomes)(site))
+  }
+
   Rule { name, action: :on_site(SiteAction { change: :update(becomes), rate }) }
 }
 
 // Any site and neighbor whose rate is above 0 take the two states that `becomes` returns. Two sites
 // that list each other are two pairs, one from each end.
-pub fn Rule.on_pair(
+pub fn Rule.on_pair<S: Owned + Copy + Equal>(
   name: Str,
   take becomes: fn(Pair<S>) -> (S, S),
   take rate: fn(Pair<S>) -> Rate,
 ) -> Rule<S> {
+  claim result.action is :on_pair(action) and every pair: Pair<S> {
+    action.rate_at(pair) == (old rate)(pair)
+      and identical(action.outcome(pair), (old becomes)(pair))
+  }
+
   Rule { name, action: :on_pair(PairAction { change: :update(becomes), rate }) }
 }
 
