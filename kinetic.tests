@@ -186,3 +186,11 @@ test "states that are floats are added up by their groups" {
   expect simulation.populations() == Map.of_pairs([(false, 0), (true, 2)])
   expect simulation.time_in_states()[false] == agreed
 }
+
+test "a state can own memory, and goes where it hops" {
+  names: List<Text> = ["Ann", "", ""]
+  walk = Rule<Text>.hop("walk", "", fixed(_, 1))
+  var simulation = start(Lattice.new([[1], [2], []]), names, [walk], random.new(1))
+  while simulation.step() is :fired(_) {}
+  expect simulation.states() == ["", "", "Ann"] and simulation.populations()["Ann"] == 1
+}
