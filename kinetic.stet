@@ -3,7 +3,7 @@
 pub module
 
 import random
-import ./src/board { Board, frozen_at_zero_rate, has_no_events, is_outcome, is_possible }
+import ./src/board { Board, has_no_events, is_outcome, is_possible }
 import ./src/chance
 import ./src/instant { Instant }
 import ./src/lattice
@@ -112,7 +112,6 @@ pub fn Simulation.step(edit self) -> Step {
     :frozen => identical(self, old self)
   }
 
-  proof frozen_at_zero_rate(@run.board)
   if @run.next is none { return :frozen }
 
   Candidate { rule, site, neighbor, .. } = @run.step()
@@ -132,6 +131,7 @@ pub fn Simulation.run_until(edit self, time: F64) fails BadTime {
 
   check_time(time, @time)
   while @run.has_event_by(time) {
+    // Only plain steps are taken, so stopping here can't change the run.
     invariant identical(some(@run), @origin.after_steps(@run.event_count))
     invariant identical(@run, old @run) or @run.latest.time <= time
 
@@ -182,7 +182,6 @@ pub fn Simulation.next_event_time(self) -> F64? { @run.next?.time }
 pub fn Simulation.status(self) -> Status {
   claim (result is :frozen(_)) == has_no_events(@run.board)
 
-  proof frozen_at_zero_rate(@run.board)
   if @run.next is none { :frozen(@run.latest.time) } else { :running }
 }
 

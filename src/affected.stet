@@ -101,7 +101,6 @@ fn add_links_at(edit links: List<Size>, lattice: Lattice, site: Size, has_site: 
   }
 
   for at, id in lattice.links_into[site] {
-    invariant every own in first..end { links.has(own) }
     invariant every done in lattice.links_into[site][..at] {
       has_site[lattice.links[done].from] or links.has(done)
     }

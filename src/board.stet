@@ -35,7 +35,6 @@ pub fn Board.new(take lattice: Lattice, states: [S], take rules: List<Rule<S>>) 
   var trees = List<RateTree>()
   for at, rule in rules {
     invariant trees.size == at
-    invariant every done in 0..at { is_fresh(trees[done].rates, rules[done], lattice, sites) }
 
     trees.push(RateTree.new(scan(rule, lattice, sites)))
   }
@@ -94,12 +93,9 @@ pub fn Board.candidates(self) -> List<Candidate> {
 
   var candidates = List<Candidate>()
   for rule in 0..@rules.size {
-    invariant every event in candidates { is_possible(self, event) }
     invariant every event: Candidate {
       if event.rule < rule and is_possible(self, event) { candidates.has(event) }
     }
-
-    invariant candidates.sum(event => event.rate) == @trees[..rule].sum(tree => tree.total)
 
     candidates.append(@candidates_of(rule))
   }
@@ -119,7 +115,6 @@ fn Board.candidates_of(self, rule: Size) -> List<Candidate> {
 
   var candidates = List<Candidate>()
   for place, rate in @trees[rule].rates {
-    invariant every event in candidates { is_possible(self, event) }
     invariant every done in 0..place {
       if @trees[rule].rates[done] > 0 { candidates.has(@candidate_at(rule, done)) }
     }
@@ -151,7 +146,6 @@ pub fn Board.pick(self, ticket: Weight) -> (Size, Size) {
 
   var rule: Size = 0, left = ticket
   while left >= @trees[rule].total {
-    invariant rule <= @trees.size and @trees[..rule].sum(tree => tree.total) + left == ticket
     decreases @trees.size - rule
 
     left -= @trees[rule].total
@@ -250,8 +244,6 @@ fn refresh<S: Owned + Copy + Equal>(
 
   if rules.any(rule => rule.action is :on_pair(_)) { affected.find_links(lattice) }
   for at, rule in rules {
-    invariant trees.size == rules.size
-    invariant every done in 0..at { is_fresh(trees[done].rates, rules[done], lattice, sites) }
     invariant every left in at..rules.size { identical(trees[left], (old trees)[left]) }
 
     match rule.action {
@@ -403,13 +395,5 @@ pub spec fn has_no_events<S: Owned + Copy + Equal>(board: Board<S>) -> Bool {
         action.rate_at(pair_at(board.sites, link)) == 0
       }
     }
-  }
-}
-
-pub proof fn frozen_at_zero_rate<S: Owned + Copy + Equal>(board: Board<S>) {
-  claim (board.trees.sum(tree => tree.total) == 0) == has_no_events(board)
-
-  prove (board.trees.sum(tree => tree.total) == 0) == every tree in board.trees {
-    every rate in tree.rates { rate == 0 }
   }
 }

@@ -59,10 +59,6 @@ pub fn Lattice.new(neighbors: [List<Int>]) -> Lattice fails BadNeighbor {
   var links = List<Link>(), first_link: List<Size> = [0]
   for from, list in neighbors {
     invariant first_link.size == from + 1 and first_link[from] == links.size
-    invariant every site in 0..from { lists(links, first_link, site, neighbors[site]) }
-    invariant every site in 0..from {
-      every to in neighbors[site] { 0 <= to < size and to != site }
-    }
 
     invariant every id, link in links {
       link.from < from

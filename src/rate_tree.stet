@@ -61,6 +61,7 @@ pub fn RateTree.find(self, ticket: Weight) -> (Size, Weight) {
   }
 
   while left >= @rates[index] {
+    // `left` is the ticket's position among those that the earlier indexes don't hold.
     invariant index <= @rates.size and @rates[..index].sum() + left == ticket
     decreases @rates.size - index
 
