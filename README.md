@@ -63,6 +63,8 @@ Sites are numbered from 0.
 
 `rate` is a named function that returns a `Rate`: a whole number of events per unit of time, where 0 means that the event can't happen. Use `fixed(_, 5)` for a constant, and `my_rate(_, temperature)` to pass a parameter. For fractional rates, scale them all up, which only changes the unit of time.
 
+`rate` is only asked about a place whose states its rule applies to. So a hop's can take it for granted that `from` holds something and `to` is vacant. `on_site` and `on_pair` apply everywhere, and their `becomes` is only asked where the rate is above 0.
+
 A `Site` has its `index`, its `state`, its `neighbors`' states, and `count(state)` to count those. A `Pair` has two Sites, `from` and `to`, and the `position` of `to` among the neighbors of `from`. Two sites that list each other make two pairs, one from each end.
 
 ## Simulations
@@ -89,6 +91,7 @@ These hold for any lattice and any rate functions, in calls that don't panic. Th
 
 - The listed events are just those that the rules allow on the present states, with the rates that they give, and the total rate is their sum.
 - An event fires only if its sites are in the states that its rule needs and its rate is above 0. It gives them the states that the rule says, and changes no other site. A hop or a swap only trades two states.
+- A conversion, a hop, a swap or a reaction never asks its rate function about a place whose states it doesn't apply to.
 - However often you pause or take snapshots, the run is exactly where the same number of plain steps would have put it. `run_until` stops between the last event that's due and the next.
 - A lattice is reported as frozen exactly when no event is possible.
 - Events are picked by lottery, and each holds exactly as many tickets as its rate.
@@ -97,6 +100,7 @@ These hold for any lattice and any rate functions, in calls that don't panic. Th
 
 - Drawing the ticket and the wait from your random numbers, the clock's arithmetic, tallies by name, populations, time in states, and copying all those and the states into a snapshot. Runs are compared, event for event, with a slow model that rescans the lattice, and with exact results for a lattice gas, an exclusion process and the voter model.
 - That an event refreshes no more than the sites and pairs that can see it.
+- That `becomes` is only asked where the rate is above 0.
 - `Lattice.grid` and `Site.count`.
 
 A negative rate, or a site number that's out of range, is caught at run time, and panics.

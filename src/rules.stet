@@ -141,6 +141,7 @@ internal fn SiteAction.outcome<S: Owned + Copy>(self, site: Site<S>) -> S {
   }
 }
 
+// The user's function is only asked about a pair whose states the rule applies to.
 internal fn PairAction.rate_at<S: Owned + Equal>(self, pair: Pair<S>) -> Rate {
   applies = match @change {
     :hop(vacancy) => pair.from.state != vacancy and pair.to.state == vacancy
