@@ -89,6 +89,7 @@ An event's cost grows with the number of rules and of links near it, and with th
 
 These hold for any lattice and any rate functions, in calls that don't panic. The code is generic, and the proofs are checked with Int as the type of state.
 
+- A simulation starts at time 0 with just the lattice, states and rules that you gave, and keeps that lattice and those rules. `state` and `states` return the same states that the rules see.
 - The listed events are just those that the rules allow on the present states, with the rates that they give, and the total rate is their sum.
 - An event fires only if its sites are in the states that its rule needs and its rate is above 0. It gives them the states that the rule says, and changes no other site. A hop or a swap only trades two states.
 - A conversion, a hop, a swap or a reaction never asks its rate function about a place whose states it doesn't apply to.
@@ -101,6 +102,6 @@ These hold for any lattice and any rate functions, in calls that don't panic. Th
 - Drawing the ticket and the wait from your random numbers, the clock's arithmetic, tallies by name, populations, time in states, and copying all those and the states into a snapshot. Runs are compared, event for event, with a slow model that rescans the lattice, and with exact results for a lattice gas, an exclusion process and the voter model.
 - That an event refreshes no more than the sites and pairs that can see it.
 - That `becomes` is only asked where the rate is above 0.
-- `Lattice.grid` and `Site.count`.
+- `Lattice.grid` and `fixed`.
 
 A negative rate, or a site number that's out of range, is caught at run time, and panics.

@@ -3,7 +3,7 @@
 pub module
 
 import random
-import ./src/board { Board, has_no_events, is_outcome, is_possible }
+import ./src/board { Board, has_no_events, has_states, is_outcome, is_possible }
 import ./src/chance
 import ./src/instant { Instant }
 import ./src/lattice
@@ -36,6 +36,9 @@ pub type Simulation<S: Owned + Copy + Equal, G: Owned + Copy + Key, R: Owned + C
   // Whatever pauses and snapshots there were, the run is just where plain steps would have put it.
   claim identical(some(@run), @origin.after_steps(@run.event_count))
   claim every method { identical(@origin, old @origin) }
+
+  // It keeps the lattice, the rules and the groups that it started with.
+  claim every method { @run.has_setup_of(old @run) }
 
 // An event that has fired. `rule` is a position in the list of rules, and `neighbor` is the second
 // site of a rule on pairs.
@@ -80,6 +83,12 @@ pub fn start<S: Owned + Copy + Key, R: Owned + Copy + Source>(
   take rules: List<Rule<S>>,
   take source: R,
 ) -> Simulation<S, S, R> fails WrongStateCount {
+  claim fails == (states.size != old lattice.size)
+  claim if succeeds { result.is_start_of(old lattice, states, old rules) }
+  claim if succeeds {
+    every state: S { identical(result.run.grouping.of(state), state) }
+  }
+
   start_grouped(lattice, states, rules, source, itself)
 }
 
@@ -95,6 +104,12 @@ pub fn start_grouped<S: Owned + Copy + Equal, G: Owned + Copy + Key, R: Owned + 
   take group_of: fn(S) -> G,
 ) -> Simulation<S, G, R> fails WrongStateCount {
   claim fails == (states.size != old lattice.size)
+  claim if succeeds { result.is_start_of(old lattice, states, old rules) }
+  claim if succeeds {
+    every state: S {
+      identical(result.run.grouping.of(state), (old group_of)(state))
+    }
+  }
 
   if states.size != lattice.size {
     fail WrongStateCount { sites: lattice.size, states: states.size }
@@ -188,10 +203,16 @@ pub fn Simulation.status(self) -> Status {
 pub fn Simulation.state(self, site: Int) -> read S {
   require 0 <= site < @run.board.sites.size
 
+  claim identical(result, @run.board.sites[site].state)
+
   @run.board.sites[site].state
 }
 
-pub fn Simulation.states(self) -> List<S> { @run.board.sites.map(site => site.state) }
+pub fn Simulation.states(self) -> List<S> {
+  claim has_states(@run.board, result)
+
+  @run.board.sites.map(site => site.state)
+}
 
 // Lists the events that are possible now, in order of their rules and then their sites.
 pub fn Simulation.candidates(self) -> List<Candidate> {
@@ -228,6 +249,17 @@ pub fn Simulation.time_in_states(self) -> Map<G, F64> {
 }
 
 // The claims above are written in terms of these definitions.
+
+// Nothing has happened yet, on just this lattice with these states and rules.
+spec fn Simulation.is_start_of(self, lattice: Lattice, states: [S], rules: [Rule<S>]) -> Bool {
+  identical(@run.board.lattice, lattice)
+    and identical(@run.board.rules, rules)
+    and has_states(@run.board, states)
+    and @time == 0.0
+    and @run.latest.time == 0.0
+    and @run.event_count == 0
+    and identical(@origin, @run)
+}
 
 // The event was possible on this board, and leaves these sites.
 spec fn is_by_the_rules<S: Owned + Copy + Equal>(

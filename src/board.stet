@@ -29,7 +29,7 @@ pub fn Board.new(take lattice: Lattice, states: [S], take rules: List<Rule<S>>) 
   require states.size == lattice.size
 
   claim identical(result.lattice, old lattice) and identical(result.rules, old rules)
-  claim every index, state in states { identical(result.sites[index].state, state) }
+  claim has_states(result, states)
 
   sites = make_sites(lattice, states)
   var trees = List<RateTree>()
@@ -303,6 +303,12 @@ fn refresh_links<S: Owned + Equal>(
 }
 
 // The claims above are written in terms of these definitions.
+
+// These are the board's states, in the order of its sites.
+pub spec fn has_states<S: Owned + Copy + Equal>(board: Board<S>, states: [S]) -> Bool {
+  states.size == board.sites.size
+    and every index, state in states { identical(board.sites[index].state, state) }
+}
 
 // Each site has its own number, and the present state of each of its neighbors.
 spec fn are_in_step<S: Owned>(sites: [Site<S>], lattice: Lattice) -> Bool {

@@ -11,6 +11,8 @@ pub data Site<S: Owned> { index: Size, state: S, neighbors: List<S> }
 
 // Returns how many of the site's neighbors are in this state.
 pub fn Site.count<S: Owned + Equal>(self, state: S) -> Size {
+  claim result == @neighbors.count_of(state)
+
   @neighbors.count(neighbor => neighbor == state)
 }
 
@@ -38,6 +40,7 @@ pub fn Rule.convert<S: Owned + Copy + Equal>(
   to: S,
   take rate: fn(Site<S>) -> Rate,
 ) -> Rule<S> {
+  claim result.name == name
   claim result.action is :on_site(action) and every site: Site<S> {
     action.rate_at(site) == (if site.state == from { (old rate)(site) } else { 0 })
       and identical(action.outcome(site), to)
@@ -52,6 +55,7 @@ pub fn Rule.hop<S: Owned + Copy + Equal>(
   vacancy: S,
   take rate: fn(Pair<S>) -> Rate,
 ) -> Rule<S> {
+  claim result.name == name
   claim result.action is :on_pair(action) and every pair: Pair<S> {
     spec can_hop = pair.from.state != vacancy and pair.to.state == vacancy
     action.rate_at(pair) == (if can_hop { (old rate)(pair) } else { 0 }) and trades(action, pair)
@@ -67,6 +71,7 @@ pub fn Rule.swap<S: Owned + Copy + Equal>(
   second: S,
   take rate: fn(Pair<S>) -> Rate,
 ) -> Rule<S> {
+  claim result.name == name
   claim result.action is :on_pair(action) and every pair: Pair<S> {
     if pair.from.state == first and pair.to.state == second {
       action.rate_at(pair) == (old rate)(pair) and trades(action, pair)
@@ -86,6 +91,7 @@ pub fn Rule.react<S: Owned + Copy + Equal>(
   after: (S, S),
   take rate: fn(Pair<S>) -> Rate,
 ) -> Rule<S> {
+  claim result.name == name
   claim result.action is :on_pair(action) and every pair: Pair<S> {
     spec matches = pair.from.state == before.0 and pair.to.state == before.1
     action.rate_at(pair) == (if matches { (old rate)(pair) } else { 0 })
@@ -101,6 +107,7 @@ pub fn Rule.on_site<S: Owned + Copy + Equal>(
   take becomes: fn(Site<S>) -> S,
   take rate: fn(Site<S>) -> Rate,
 ) -> Rule<S> {
+  claim result.name == name
   claim result.action is :on_site(action) and every site: Site<S> {
     action.rate_at(site) == (old rate)(site)
       and identical(action.outcome(site), (old becomes)(site))
@@ -116,6 +123,7 @@ pub fn Rule.on_pair<S: Owned + Copy + Equal>(
   take becomes: fn(Pair<S>) -> (S, S),
   take rate: fn(Pair<S>) -> Rate,
 ) -> Rule<S> {
+  claim result.name == name
   claim result.action is :on_pair(action) and every pair: Pair<S> {
     action.rate_at(pair) == (old rate)(pair)
       and identical(action.outcome(pair), (old becomes)(pair))

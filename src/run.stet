@@ -15,7 +15,7 @@ pub type Run<S: Owned + Copy + Equal, G: Owned + Copy + Key, R: Owned + Copy + S
   pub readonly fired: List<Size>,
   pub readonly event_count: Size,
   pub readonly occupancy: Occupancy<G>,
-  grouping: Grouping<S, G>,
+  pub readonly grouping: Grouping<S, G>,
   source: R,
 }
   claim (@next is none) == (@board.trees.sum(tree => tree.total) == 0)
@@ -26,12 +26,13 @@ pub type Run<S: Owned + Copy + Equal, G: Owned + Copy + Key, R: Owned + Copy + S
   }
 
 // A type's claim can only call the stored function through an ordinary one, such as `of`.
-type Grouping<S: Owned, G: Owned> { group_of: fn(S) -> G }
+pub type Grouping<S: Owned, G: Owned> { group_of: fn(S) -> G }
 
-fn Grouping.of(self, state: S) -> G { @group_of(state) }
+pub fn Grouping.of(self, state: S) -> G { @group_of(state) }
 
 pub fn Run.new(take board: Board<S>, take group_of: fn(S) -> G, take source: R) -> Run<S, G, R> {
   claim identical(result.board, old board) and result.event_count == 0
+  claim result.latest.time == 0.0
 
   var numbers = source
   latest = Instant.at(0.0)
@@ -47,6 +48,7 @@ pub fn Run.step(edit self) -> Candidate {
   claim is_possible(old @board, result) and is_outcome(old @board, result, @board.sites)
   claim identical(some(@latest), old @next) and @event_count == old @event_count + 1
   claim @fired == (old @fired).with_item_at(result.rule, old @fired[result.rule] + 1)
+  claim @has_setup_of(old self)
 
   @latest = @next else panic("a frozen run isn't stepped")
   event = @board.fire(draw_ticket(edit @source, @board.total_rate()))
@@ -70,6 +72,13 @@ fn schedule<S: Owned + Copy + Equal>(
 ) -> Instant? {
   total = board.total_rate()
   if total == 0 { none } else { now.after(draw_wait(edit source, total)) }
+}
+
+// The two runs have the same lattice, rules and groups.
+pub spec fn Run.has_setup_of(self, other: Run<S, G, R>) -> Bool {
+  identical(@board.lattice, other.board.lattice)
+    and identical(@board.rules, other.board.rules)
+    and identical(@grouping, other.grouping)
 }
 
 // The run that this many steps lead to, with nothing done in between.
