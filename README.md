@@ -94,12 +94,14 @@ These hold for any lattice and any rate functions, in calls that don't panic. Th
 - An event fires only if its sites are in the states that its rule needs and its rate is above 0. It gives them the states that the rule says, and changes no other site. A hop or a swap only trades two states.
 - A conversion, a hop, a swap or a reaction never asks its rate function about a place whose states it doesn't apply to.
 - However often you pause or take snapshots, the run is exactly where the same number of plain steps would have put it. `run_until` stops between the last event that's due and the next.
+- A snapshot holds just what `time`, `status`, `states`, `tallies`, `populations` and `time_in_states` return at that moment. Each one from `snapshots_at` is the one that running straight to its time would give.
+- A time is refused exactly when it isn't finite, or is before the clock or the time listed before it, and then nothing has run.
 - A lattice is reported as frozen exactly when no event is possible.
 - Events are picked by lottery, and each holds exactly as many tickets as its rate.
 
 ## What's only tested
 
-- Drawing the ticket and the wait from your random numbers, the clock's arithmetic, tallies by name, populations, time in states, and copying all those and the states into a snapshot. Runs are compared, event for event, with a slow model that rescans the lattice, and with exact results for a lattice gas, an exclusion process and the voter model.
+- Drawing the ticket and the wait from your random numbers, the clock's arithmetic, tallies by name, populations and time in states. Runs are compared, event for event, with a slow model that rescans the lattice, and with exact results for a lattice gas, an exclusion process and the voter model.
 - That an event refreshes no more than the sites and pairs that can see it.
 - That `becomes` is only asked where the rate is above 0.
 - `Lattice.grid` and `fixed`.

@@ -105,6 +105,8 @@ pub fn start_grouped<S: Owned + Copy + Equal, G: Owned + Copy + Key, R: Owned + 
 ) -> Simulation<S, G, R> fails WrongStateCount {
   claim fails == (states.size != old lattice.size)
   claim if succeeds { result.is_start_of(old lattice, states, old rules) }
+
+  // This is reported as empty in a program that only calls `start`, but not in the library.
   claim if succeeds {
     every state: S {
       identical(result.run.grouping.of(state), (old group_of)(state))
@@ -127,6 +129,12 @@ pub fn Simulation.step(edit self) -> Step {
     :frozen => identical(self, old self)
   }
 
+  claim if result is :fired(event) {
+    identical((old self).next_event_time(), some(event.time))
+      and identical(@time, event.time)
+      and @event_count() == (old self).event_count() + 1
+  }
+
   if @run.next is none { return :frozen }
 
   Candidate { rule, site, neighbor, .. } = @run.step()
@@ -138,17 +146,14 @@ pub fn Simulation.step(edit self) -> Step {
 // froze earlier.
 pub fn Simulation.run_until(edit self, time: F64) fails BadTime {
   claim succeeds == (time.is_finite() and time >= old @time)
-  claim if fails {
-    identical(self, old self)
-  } else {
-    @time == time and @is_just_at(old self, time)
-  }
+  claim if fails { identical(self, old self) } else { @is_paused_at(old self, time) }
 
   check_time(time, @time)
   while @run.has_event_by(time) {
     // Only plain steps are taken, so stopping here can't change the run.
     invariant identical(some(@run), @origin.after_steps(@run.event_count))
     invariant identical(@run, old @run) or @run.latest.time <= time
+    invariant are_due(@origin, old @run.event_count, @run.event_count, time)
 
     _ = @run.step()
   }
@@ -163,17 +168,50 @@ fn check_time(time: F64, earliest: F64) fails BadTime {
 // Runs to each of these times in turn, and takes a snapshot there. If the times aren't in order, it
 // fails before it runs anything.
 pub fn Simulation.snapshots_at(edit self, times: [F64]) -> List<Snapshot<S, G>> fails BadTime {
+  claim succeeds == are_in_order(old @time, times)
+  claim if fails { identical(self, old self) }
   claim if succeeds {
     result.size == times.size and every at, time in times { result[at].time == time }
+  }
+
+  // Each is the snapshot that running straight to its time would give, with no others on the way.
+  claim if succeeds {
+    every at, time in times {
+      if paused(old self, time) is some(then) { is_snapshot_of(result[at], then) }
+    }
+  }
+
+  claim if succeeds {
+    if times.last() is some(last) {
+      @is_paused_at(old self, last)
+    } else {
+      identical(self, old self)
+    }
   }
 
   for at, time in times {
     check_time(time, if at == 0 { @time } else { times[at - 1] })
   }
 
+  prove are_in_order(@time, times)
+
   var snapshots = List<Snapshot<S, G>>()
-  for time in times {
+  for at, time in times {
+    invariant snapshots.size == at and identical(@origin, old @origin)
+    invariant if at == 0 {
+      identical(self, old self)
+    } else {
+      @is_paused_at(old self, times[at - 1])
+    }
+
+    invariant every done in 0..at {
+      if paused(old self, times[done]) is some(then) { is_snapshot_of(snapshots[done], then) }
+    }
+
+    prove time.is_finite() and time >= @time
     @run_until(time)
+    prove @is_paused_at(old self, time)
+    prove if paused(old self, time) is some(then) { identical(then, self) }
     snapshots.push(@snapshot())
   }
 
@@ -181,6 +219,8 @@ pub fn Simulation.snapshots_at(edit self, times: [F64]) -> List<Snapshot<S, G>> 
 }
 
 pub fn Simulation.snapshot(self) -> Snapshot<S, G> {
+  claim is_snapshot_of(result, self)
+
   Snapshot {
     time: @time,
     status: @status(),
@@ -192,10 +232,15 @@ pub fn Simulation.snapshot(self) -> Snapshot<S, G> {
 }
 
 // Returns when the next event will fire, or none if the lattice is frozen.
-pub fn Simulation.next_event_time(self) -> F64? { @run.next?.time }
+pub fn Simulation.next_event_time(self) -> F64? {
+  claim (result is none) == has_no_events(@run.board)
+
+  @run.next?.time
+}
 
 pub fn Simulation.status(self) -> Status {
   claim (result is :frozen(_)) == has_no_events(@run.board)
+  claim if result is :frozen(since) { identical(since, @run.latest.time) }
 
   if @run.next is none { :frozen(@run.latest.time) } else { :running }
 }
@@ -274,8 +319,57 @@ spec fn is_by_the_rules<S: Owned + Copy + Equal>(
   }
 }
 
-// The next event is after this time, and the last one to fire, if any did, wasn't.
-spec fn Simulation.is_just_at(self, before: Simulation<S, G, R>, time: F64) -> Bool {
-  not (@run.next is some(next) and next.time <= time)
+// The clock is at this time. Each event that has fired since `before` was due by then, and the next
+// one isn't.
+spec fn Simulation.is_paused_at(self, before: Simulation<S, G, R>, time: F64) -> Bool {
+  identical(@time, time)
+    and identical(@origin, before.origin)
+    and not (@run.next is some(next) and next.time <= time)
     and (identical(@run, before.run) or @run.latest.time <= time)
+    and are_due(@origin, before.run.event_count, @run.event_count, time)
+}
+
+// Each of the run's events from number `first` up to `end` is due by this time.
+spec fn are_due<S: Owned + Copy + Equal, G: Owned + Copy + Key, R: Owned + Copy + Source>(
+  origin: Run<S, G, R>,
+  first: Int,
+  end: Int,
+  time: F64,
+) -> Bool {
+  first <= end and every count in first..end {
+    origin.after_steps(count) is some(run) and run.next is some(next) and next.time <= time
+  }
+}
+
+// Each time is finite, and none is before the one that it follows.
+spec fn are_in_order(now: F64, times: [F64]) -> Bool {
+  every at, time in times {
+    time.is_finite() and time >= if at == 0 { now } else { times[at - 1] }
+  }
+}
+
+// The snapshot holds just what asking the simulation for each of its parts would give.
+spec fn is_snapshot_of<S: Owned + Copy + Equal, G: Owned + Copy + Key, R: Owned + Copy + Source>(
+  snapshot: Snapshot<S, G>,
+  simulation: Simulation<S, G, R>,
+) -> Bool {
+  identical(snapshot.time, simulation.time)
+    and identical(snapshot.status, simulation.status())
+    and has_states(simulation.run.board, snapshot.states)
+    and identical(snapshot.tallies, simulation.tallies())
+    and identical(snapshot.populations, simulation.populations())
+    and identical(snapshot.time_in_states, simulation.time_in_states())
+}
+
+// A claim can't call a method that edits, so it calls this. It's none if the time is refused.
+fn paused<S: Owned + Copy + Equal, G: Owned + Copy + Key, R: Owned + Copy + Source>(
+  simulation: Simulation<S, G, R>,
+  time: F64,
+) -> Simulation<S, G, R>? {
+  claim (result is not none) == (time.is_finite() and time >= simulation.time)
+  claim if result is some(after) { after.is_paused_at(simulation, time) }
+
+  var after = simulation
+  after.run_until(time) catch _ { return none }
+  after
 }

@@ -161,6 +161,7 @@ test "a state that's too brief to move the clock still gets its time" {
   while simulation.event_count() < 20_000 {
     _ = simulation.step()
     expect simulation.time_in_states()[:atom] >= 0.0
+    expect simulation.snapshot().time_in_states == simulation.time_in_states()
   }
 
   // There were 10,000 visits of about 1e-18 each, so the standard error is 1%.
