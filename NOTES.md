@@ -12,6 +12,7 @@
 5. A lattice is reported as frozen exactly when no event is possible.
 6. The books balance: each event is tallied once, and each site's time goes to the state that it was in.
 7. A rate function is only asked about a place whose states its rule applies to, and `becomes` only about one whose rate is above 0.
+8. An event refreshes only the sites and pairs that can see it.
 
 ## Other rules that a user would notice
 - An event with a rate above 0 fires and is tallied even if it leaves the states as they were, so it also keeps a lattice from freezing.

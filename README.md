@@ -93,6 +93,7 @@ These hold for any lattice and any rate functions, in calls that don't panic. Th
 - The listed events are just those that the rules allow on the present states, with the rates that they give, and the total rate is their sum.
 - An event fires only if its sites are in the states that its rule needs and its rate is above 0. It gives them the states that the rule says, and changes no other site. A hop or a swap only trades two states.
 - A conversion, a hop, a swap or a reaction never asks its rate function about a place whose states it doesn't apply to.
+- Firing an event only looks up new rates for its own sites, the sites that list those as neighbors, and the pairs with one of them at either end.
 - However often you pause or take snapshots, the run is exactly where the same number of plain steps would have put it. `run_until` stops between the last event that's due and the next.
 - A snapshot holds just what `time`, `status`, `states`, `tallies`, `populations` and `time_in_states` return at that moment. Each one from `snapshots_at` is the one that running straight to its time would give.
 - A time is refused exactly when it isn't finite, or is before the clock or the time listed before it, and then nothing has run.
@@ -102,7 +103,7 @@ These hold for any lattice and any rate functions, in calls that don't panic. Th
 ## What's only tested
 
 - Drawing the ticket and the wait from your random numbers, the clock's arithmetic, tallies by name, populations and time in states. Runs are compared, event for event, with a slow model that rescans the lattice, and with exact results for a lattice gas, an exclusion process and the voter model.
-- That an event refreshes no more than the sites and pairs that can see it.
+- That a step looks up each of those rates only once, and no others, and that an event costs far less than a scan. The lookups are counted on a running simulation, and a script times a million sites.
 - That `becomes` is only asked where the rate is above 0.
 - `Lattice.grid` and `fixed`.
 

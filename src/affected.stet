@@ -72,6 +72,8 @@ pub fn Affected.find_links(edit self, lattice: Lattice) {
     if @has_site[link.from] or @has_site[link.to] { @links.has(id) }
   }
 
+  claim every id in @links { touches(lattice, id, @has_site) }
+
   @links.clear()
   for at, site in @sites {
     invariant every id, link in lattice.links {
@@ -80,15 +82,19 @@ pub fn Affected.find_links(edit self, lattice: Lattice) {
       }
     }
 
+    invariant every id in @links { touches(lattice, id, @has_site) }
+
     add_links_at(edit @links, lattice, site, @has_site)
   }
 }
 
 // A link between two affected sites is left to the one that it starts from.
 fn add_links_at(edit links: List<Size>, lattice: Lattice, site: Size, has_site: [Bool]) {
-  proved require site < lattice.size and has_site.size == lattice.size
+  proved require site < lattice.size and has_site.size == lattice.size and has_site[site]
 
   claim every id in old links { links.has(id) }
+  claim every id in links { (old links).has(id) or touches(lattice, id, has_site) }
+
   claim every id, link in lattice.links {
     if link.from == site or (link.to == site and not has_site[link.from]) { links.has(id) }
   }
@@ -112,4 +118,11 @@ fn add_links_at(edit links: List<Size>, lattice: Lattice, site: Size, has_site: 
 // Whether a rule that looks at one site can see the state of another.
 pub spec fn sees(lattice: Lattice, site: Int, other: Int) -> Bool {
   site == other or any link in lattice.links { link.from == site and link.to == other }
+}
+
+// The link has one of these sites at either end.
+pub spec fn touches(lattice: Lattice, id: Int, has_site: [Bool]) -> Bool {
+  0 <= id < lattice.links.size
+    and has_site.size == lattice.size
+    and (has_site[lattice.links[id].from] or has_site[lattice.links[id].to])
 }

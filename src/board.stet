@@ -163,6 +163,12 @@ pub fn Board.fire(edit self, ticket: Weight) -> Candidate {
   claim is_possible(old self, result) and is_outcome(old self, result, @sites)
   claim identical(@lattice, old @lattice) and identical(@rules, old @rules)
 
+  // The rules are only asked again about the sites that can see the event, and their pairs.
+  claim every SiteAction<S>.rate_at(_, site) returned _ { can_see(@lattice, site.index, result) }
+  claim every PairAction<S>.rate_at(_, pair) returned _ {
+    can_see(@lattice, pair.from.index, result) or can_see(@lattice, pair.to.index, result)
+  }
+
   (rule, place) = @pick(ticket)
   fired = @candidate_at(rule, place)
   spec before = @sites
@@ -198,6 +204,10 @@ fn set_state<S: Owned + Copy>(
   claim are_in_step(sites, lattice) and affected.has_site.size == lattice.size
   claim every at, site in sites {
     identical(site.state, if at == index { state } else { (old sites)[at].state })
+  }
+
+  claim every at in 0..lattice.size {
+    affected.has_site[at] == (old affected.has_site[at] or sees(lattice, at, index))
   }
 
   claim every at, site in sites {
@@ -347,6 +357,11 @@ spec fn first_ticket(trees: [RateTree], rule: Int, place: Int) -> Int {
   require 0 <= rule < trees.size, 0 <= place <= trees[rule].rates.size
 
   trees[..rule].sum(tree => tree.total) + trees[rule].rates[..place].sum()
+}
+
+// The site is one of the event's own, or has one of those as a neighbor.
+pub spec fn can_see(lattice: Lattice, site: Int, event: Candidate) -> Bool {
+  sees(lattice, site, event.site) or (event.neighbor is some(other) and sees(lattice, site, other))
 }
 
 // Asked afresh, the event's rule gives it this rate, which isn't 0.

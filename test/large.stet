@@ -1,5 +1,6 @@
 // Runs a million sites, and a hub with 50,000 neighbors, in a built program. After each run, the
-// list of events has to match that of a new simulation, which scans the states afresh.
+// list of events has to match that of a new simulation, which scans the states afresh. On
+// the grid, an event also has to cost far less than such a scan.
 
 import kinetic { Lattice, Pair, Rate, Rule, fixed }
 import random
@@ -8,11 +9,20 @@ type Spot = bare | atom
 
 fn hop_rate(pair: Pair<Spot>) -> Rate { 1 << (10 * (4 - pair.from.count(:atom))) }
 
-fn stays_fresh(lattice: Lattice, rules: [Rule<Spot>], events: Size) -> Bool {
+// Panics as soon as the run falls well behind `per_scan` events in the time that starting took, so
+// the limit follows the machine's speed.
+fn stays_fresh(lattice: Lattice, rules: [Rule<Spot>], events: Size, per_scan: Int) -> Bool {
   var rng = random.new(1)
   states = List.filled_by(lattice.size, _ => Spot.all[rng.below(2)])
+  began = Clock.monotonic()
   var simulation = kinetic.start(lattice, states, rules, rng)
-  for _ in 0..events { _ = simulation.step() }
+  ready = Clock.monotonic()
+  for done in 0..events {
+    _ = simulation.step()
+    if Clock.monotonic() - ready > 10s + (ready - began) * done / per_scan {
+      panic("the events are too slow, so they may be refreshing too much")
+    }
+  }
 
   fresh = kinetic.start(lattice, simulation.states(), rules, rng)
   site_time = simulation.time_in_states().values().sum()
@@ -25,13 +35,16 @@ fn stays_fresh(lattice: Lattice, rules: [Rule<Spot>], events: Size) -> Bool {
 fn main() {
   land = Rule.convert("land", Spot.bare, Spot.atom, fixed(_, 1))
   grid = Lattice.grid([:wrapped(1000), :wrapped(1000)])
-  if not stays_fresh(grid, [land, Rule.hop("hop", Spot.bare, hop_rate)], 500_000) {
+  if not stays_fresh(grid, [land, Rule.hop("hop", Spot.bare, hop_rate)], 500_000, per_scan: 2000) {
     panic("the grid's events or times are wrong")
   }
 
   var spokes = List.filled(50_001, [0].list())
   spokes[0] = List.filled_by(50_000, spoke => spoke + 1)
-  if not stays_fresh(Lattice.new(spokes), [land, Rule.hop("hop", Spot.bare, fixed(_, 5))], 200) {
+  hop = Rule.hop("hop", Spot.bare, fixed(_, 5))
+
+  // Every link touches the hub, so any event refreshes them all.
+  if not stays_fresh(Lattice.new(spokes), [land, hop], 200, per_scan: 1) {
     panic("the hub's events or times are wrong")
   }
 }
