@@ -98,11 +98,12 @@ These hold for any lattice and any rate functions, in calls that don't panic. Th
 - A snapshot holds just what `time`, `status`, `states`, `tallies`, `populations` and `time_in_states` return at that moment. Each one from `snapshots_at` is the one that running straight to its time would give.
 - A time is refused exactly when it isn't finite, or is before the clock or the time listed before it, and then nothing has run.
 - A lattice is reported as frozen exactly when no event is possible.
+- Each event is tallied once, under the name of its rule, and the tallies add up to `event_count`.
 - Events are picked by lottery, and each holds exactly as many tickets as its rate.
 
 ## What's only tested
 
-- Drawing the ticket and the wait from your random numbers, the clock's arithmetic, tallies by name, populations and time in states. Runs are compared, event for event, with a slow model that rescans the lattice, and with exact results for a lattice gas, an exclusion process and the voter model.
+- Drawing the ticket and the wait from your random numbers, the clock's arithmetic, populations and time in states. Runs are compared, event for event, with a slow model that rescans the lattice, and with exact results for a lattice gas, an exclusion process and the voter model.
 - That a step looks up each of those rates only once, and no others, and that an event costs far less than a scan. The lookups are counted on a running simulation, and a script times a million sites.
 - That `becomes` is only asked where the rate is above 0.
 - `Lattice.grid` and `fixed`.

@@ -133,6 +133,7 @@ pub fn Simulation.step(edit self) -> Step {
     identical((old self).next_event_time(), some(event.time))
       and identical(@time, event.time)
       and @event_count() == (old self).event_count() + 1
+      and @run.fired == (old @run.fired).with_item_at(event.rule, old @run.fired[event.rule] + 1)
   }
 
   if @run.next is none { return :frozen }
@@ -279,8 +280,25 @@ pub fn Simulation.event_count(self) -> Size { @run.event_count }
 // Returns how many events have fired, by the names of their rules. Rules that share a name share a
 // tally.
 pub fn Simulation.tallies(self) -> Map<Text, Int> {
+  claim every name: Text {
+    result.has(name) == @run.board.rules.any(rule => rule.name == name)
+      and (result.get(name) else 0) == @run.tally(name, @run.fired.size)
+  }
+
+  // No event is left out, or counted twice.
+  claim result.values().sum() == @event_count()
+
   var tallies = Map<Text, Int>()
-  for at, rule in @run.board.rules { tallies.get_or_insert(rule.name, 0) += @run.fired[at] }
+  for at, rule in @run.board.rules {
+    invariant tallies.values().sum() == @run.fired[..at].sum()
+    invariant every name: Text {
+      tallies.has(name) == @run.board.rules[..at].any(done => done.name == name)
+        and (tallies.get(name) else 0) == @run.tally(name, at)
+    }
+
+    tallies.get_or_insert(rule.name, 0) += @run.fired[at]
+  }
+
   tallies
 }
 

@@ -81,6 +81,13 @@ pub spec fn Run.has_setup_of(self, other: Run<S, G, R>) -> Bool {
     and identical(@grouping, other.grouping)
 }
 
+// How many events have fired by a rule with this name, among the first `rule_count` rules.
+pub spec fn Run.tally(self, name: Str, rule_count: Int) -> Int {
+  require 0 <= rule_count <= @fired.size
+
+  range_list(0, rule_count).sum(at => if @board.rules[at].name == name { @fired[at] } else { 0 })
+}
+
 // The run that this many steps lead to, with nothing done in between.
 pub spec fn Run.after_steps(self, count: Int) -> Run<S, G, R>? {
   if count <= 0 { self } else { stepped(try @after_steps(count - 1)) }
