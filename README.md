@@ -99,11 +99,12 @@ These hold for any lattice and any rate functions, in calls that don't panic. Th
 - A time is refused exactly when it isn't finite, or is before the clock or the time listed before it, and then nothing has run.
 - A lattice is reported as frozen exactly when no event is possible.
 - Each event is tallied once, under the name of its rule, and the tallies add up to `event_count`.
+- Each population is the number of sites that are now in that state or group.
 - Events are picked by lottery, and each holds exactly as many tickets as its rate.
 
 ## What's only tested
 
-- Drawing the ticket and the wait from your random numbers, the clock's arithmetic, populations and time in states. Runs are compared, event for event, with a slow model that rescans the lattice, and with exact results for a lattice gas, an exclusion process and the voter model.
+- Drawing the ticket and the wait from your random numbers, the clock's arithmetic, time in states, and which states are listed. Runs are compared, event for event, with a slow model that rescans the lattice, and with exact results for a lattice gas, an exclusion process and the voter model.
 - That a step looks up each of those rates only once, and no others, and that an event costs far less than a scan. The lookups are counted on a running simulation, and a script times a million sites.
 - That `becomes` is only asked where the rate is above 0.
 - `Lattice.grid` and `fixed`.

@@ -303,7 +303,14 @@ pub fn Simulation.tallies(self) -> Map<Text, Int> {
 }
 
 // Returns how many sites are now in each state that any site has ever been in.
-pub fn Simulation.populations(self) -> Map<G, Int> { @run.occupancy.counts() }
+pub fn Simulation.populations(self) -> Map<G, Int> {
+  claim every group: G {
+    (result.get(group) else 0)
+      == @run.board.sites.count(site => @run.grouping.of(site.state) == group)
+  }
+
+  @run.occupancy.counts()
+}
 
 // Returns the time spent so far in each state that any site has been in, added up over the sites.
 pub fn Simulation.time_in_states(self) -> Map<G, F64> {

@@ -20,6 +20,10 @@ pub type Occupancy<G: Owned + Copy + Key> {
   accounts: List<Account>,
 }
   claim every _, number in @account_of_group { number < @accounts.size }
+  claim every group, number in @account_of_group {
+    every other, its_number in @account_of_group { (number == its_number) == (group == other) }
+  }
+
   claim every number in @account_of_site { number < @accounts.size }
   claim every number, account in @accounts { account.count == @account_of_site.count_of(number) }
 
@@ -68,6 +72,11 @@ pub fn Occupancy.move(edit self, site: Size, group: G, now: Instant) {
 }
 
 pub fn Occupancy.counts(self) -> Map<G, Int> {
+  claim every group: G {
+    (result.get(group) else 0)
+      == range_list(0, @site_count()).count(site => @has_site_in(site, group))
+  }
+
   var counts = Map<G, Int>()
   for group, number in @account_of_group { counts[group] = @accounts[number].count }
   counts
