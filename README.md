@@ -104,7 +104,7 @@ These hold for any lattice and any rate functions, in calls that don't panic. Th
 
 ## What's only tested
 
-- Drawing the ticket and the wait from your random numbers, the clock's arithmetic, time in states, and which states are listed. Runs are compared, event for event, with a slow model that rescans the lattice, and with exact results for a lattice gas, an exclusion process and the voter model.
+- Drawing the ticket and the wait from your random numbers, the clock's arithmetic, time in states, and which states are listed. Runs are compared, event for event, with a slow model that rescans the lattice, with pauses and at rates up to 2^62. They're also compared with exact results for a lattice gas, an exclusion process and the voter model.
 - That a step looks up each of those rates only once, and no others, and that an event costs far less than a scan. The lookups are counted on a running simulation, and a script times a million sites.
 - That `becomes` is only asked where the rate is above 0.
 - `Lattice.grid` and `fixed`.

@@ -168,6 +168,17 @@ test "a state that's too brief to move the clock still gets its time" {
   expect 0.96e-14 < simulation.time_in_states()[:atom] < 1.04e-14
 }
 
+test "a brief state also gets its time on the second site of a pair" {
+  flicker: List<Rule<Cell>> = [
+    Rule.react("land", (:empty, :empty), (:empty, :atom), fixed(_, 1)),
+    Rule.react("leave", (:empty, :atom), (:empty, :empty), fixed(_, 1_000_000_000_000_000_000)),
+  ]
+
+  var simulation = start(Lattice.new([[1], []]), [Cell.empty; 2], flicker, random.new(1))
+  for _ in 0..20_000 { _ = simulation.step() }
+  expect 0.96e-14 < simulation.time_in_states()[:atom] < 1.04e-14
+}
+
 fn meet_halfway(pair: Pair<F64>) -> (F64, F64) {
   middle = (pair.from.state + pair.to.state) / 2.0
   (middle, middle)

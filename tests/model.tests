@@ -1,6 +1,6 @@
 // Compares the package with a slow model, which scans the whole lattice after each event.
 
-import kinetic { Candidate, Lattice, Pair, Rate, Rule, Site }
+import kinetic { Candidate, Lattice, Pair, Rate, Rule, Simulation, Site }
 import random
 
 type Cell = empty | red | blue
@@ -16,19 +16,23 @@ fn pair_rate(pair: Pair<Cell>, salt: Int) -> Rate {
   (site_rate(pair.from, salt + pair.position) + 2 * site_rate(pair.to, salt)) % 5
 }
 
+// The model works in units of `speed`, so it doesn't need these.
+fn fast_site_rate(site: Site<Cell>, salt: Int, speed: Int) -> Rate { speed * site_rate(site, salt) }
+fn fast_pair_rate(pair: Pair<Cell>, salt: Int, speed: Int) -> Rate { speed * pair_rate(pair, salt) }
+
 fn first_neighbor(site: Site<Cell>) -> Cell { site.neighbors.first() else :red }
 fn push_along(pair: Pair<Cell>) -> (Cell, Cell) { (:blue, pair.from.state) }
 
 type Kind = convert | hop | swap | react | on_site | on_pair
 
-fn Kind.rule(self, salt: Int) -> Rule<Cell> {
+fn Kind.rule(self, salt: Int, speed: Int) -> Rule<Cell> {
   match self {
-    :convert => Rule.convert(@name, :blue, :empty, site_rate(_, salt))
-    :hop => Rule.hop(@name, :empty, pair_rate(_, salt))
-    :swap => Rule.swap(@name, :red, :blue, pair_rate(_, salt))
-    :react => Rule.react(@name, (:red, :red), (:empty, :blue), pair_rate(_, salt))
-    :on_site => Rule.on_site(@name, first_neighbor, site_rate(_, salt))
-    :on_pair => Rule.on_pair(@name, push_along, pair_rate(_, salt))
+    :convert => Rule.convert(@name, :blue, :empty, fast_site_rate(_, salt, speed))
+    :hop => Rule.hop(@name, :empty, fast_pair_rate(_, salt, speed))
+    :swap => Rule.swap(@name, :red, :blue, fast_pair_rate(_, salt, speed))
+    :react => Rule.react(@name, (:red, :red), (:empty, :blue), fast_pair_rate(_, salt, speed))
+    :on_site => Rule.on_site(@name, first_neighbor, fast_site_rate(_, salt, speed))
+    :on_pair => Rule.on_pair(@name, push_along, fast_pair_rate(_, salt, speed))
   }
 }
 
@@ -107,39 +111,79 @@ fn pick(moves: [Move], fraction: F64) -> Move {
 
 fn next_fraction(edit rng: random.Rng) -> F64 { F64(rng.next()) / 2.0.powi(64) }
 
-test "a run matches the model, event for event" (seed: u32, size: SiteCount, kinds: List<Kind>) {
+// What has happened in the model so far. `time_in` lists the states that some site has been in.
+data Books { time: F64, tallies: Map<Text, Int>, time_in: Map<Cell, F64> }
+
+fn Books.pass(edit self, states: [Cell], wait: F64) {
+  @time += wait
+  for state in states { @time_in.get_or_insert(state, 0.0) += wait }
+}
+
+fn is_close(time: F64, speed: Int, model_time: F64) -> Bool {
+  (time * F64(speed) - model_time).abs() < 1e-9
+}
+
+fn expect_match(simulation: Simulation<Cell, Cell>, speed: Int, states: [Cell], books: Books) {
+  expect is_close(simulation.time, speed, books.time)
+  expect simulation.states() == states and simulation.tallies() == books.tallies
+  expect simulation.populations()
+    == Map.of(books.time_in.keys(), state => (state, Int(states.count(other => other == state))))
+
+  time_in_states = simulation.time_in_states()
+  expect time_in_states.size == books.time_in.size
+  for state, time in books.time_in { expect is_close(time_in_states[state], speed, time) }
+}
+
+// At the higher speed, waits are about 1e-20, and the total rate seldom fits in an Int. A pause is
+// halfway between two events.
+test "a run matches the model, event for event" (
+  seed: u32,
+  size: SiteCount,
+  kinds: List<Kind>,
+  pauses: [Bool; 30],
+  is_fast: Bool,
+) {
+  speed = if is_fast { 1 << 60 } else { 1 }
   var rng = random.new(seed)
   var model = random_model(edit rng, size, kinds.first_items(6))
-  rules = List.filled_by(model.kinds.size, salt => model.kinds[salt].rule(salt))
+  rules = List.filled_by(model.kinds.size, salt => model.kinds[salt].rule(salt, speed))
   var simulation = kinetic.start(Lattice.new(model.neighbors), model.states, rules, rng)
 
-  var time = 0.0, tallies = Map.of(model.kinds, kind => (copy kind.name, 0))
-  var time_in = [0.0; 3]
-  for _ in 0..30 {
+  var books = Books {
+    time: 0.0,
+    tallies: Map.of(model.kinds, kind => (copy kind.name, 0)),
+    time_in: Map.of(model.states, state => (state, 0.0)),
+  }
+
+  expect_match(simulation, speed, model.states, books)
+  for should_pause in pauses {
     moves = model.scan()
     total = moves.sum(move => move.candidate.rate)
-    expect simulation.candidates() == moves.map(move => move.candidate)
-    expect simulation.total_rate() == total
+    expect simulation.candidates()
+      == moves.map(move => Candidate { ..move.candidate, rate: speed * move.candidate.rate })
+
+    expect simulation.total_rate() == i128(speed) * total
     expect (simulation.status() is :frozen(_)) == moves.is_empty()
     if moves.is_empty() { break }
 
-    wait = -next_fraction(edit rng).ln() / F64(total)
-    time += wait
-    for state in model.states { time_in[Int(state)] += wait }
+    var wait = -next_fraction(edit rng).ln() / F64(total)
+    if should_pause {
+      wait /= 2.0
+      books.pass(model.states, wait)
+      simulation.run_until(books.time / F64(speed))
+      expect_match(simulation, speed, model.states, books)
+    }
 
+    books.pass(model.states, wait)
     Move { candidate, states } = pick(moves, next_fraction(edit rng))
     _ = rng.next()  // The third number only refines the second.
     model.states = states
-    tallies.increment(model.kinds[candidate.rule].name)
+    books.pass(states, 0.0)  // This lists any new state.
+    books.tallies.increment(model.kinds[candidate.rule].name)
 
     :fired(event) = simulation.step() else panic("it froze too soon")
     expect (event.rule, event.site) == (candidate.rule, candidate.site)
-    expect event.neighbor == candidate.neighbor and (event.time - time).abs() < 1e-9
-    expect simulation.states() == model.states and simulation.tallies() == tallies
-    for state in Cell.all {
-      // A state that no site has been in isn't listed.
-      expect (simulation.populations().get(state) else 0) == states.count(other => other == state)
-      expect ((simulation.time_in_states().get(state) else 0.0) - time_in[Int(state)]).abs() < 1e-9
-    }
+    expect event.neighbor == candidate.neighbor and is_close(event.time, speed, books.time)
+    expect_match(simulation, speed, model.states, books)
   }
 }
