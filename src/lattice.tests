@@ -45,3 +45,39 @@ test "a grid's neighbors list each other" (lengths: [Length; 3], wraps: [Bool; 3
     expect grid.neighbors(site).all(neighbor => grid.neighbors(neighbor).has(site))
   }
 }
+
+type LongerLength = Int where 1 <= it <= 6
+
+// Lists each site's coordinates, with the first changing fastest.
+fn all_points(lengths: [Int]) -> List<List<Int>> {
+  var points: List<List<Int>> = [[]]
+  for length in lengths {
+    points = List.filled_by(length, x => points.map(point => point + [x])).flat_map(row => row)
+  }
+
+  points
+}
+
+test "a grid's neighbors are a step back and a step on, along each axis in turn" (
+  shape: List<(LongerLength, Bool)>,
+) {
+  axes = shape.first_items(4)
+  grid = Lattice.grid(axes.map(((length, wraps)) => {
+    if wraps { Axis.wrapped(length) } else { Axis.walled(length) }
+  }))
+
+  points = all_points(axes.map(axis => axis.0))
+  expect grid.size == points.size
+  for site, point in points {
+    var expected = List<List<Int>>()
+    for at, (length, wraps) in axes {
+      for x in [point[at] - 1, point[at] + 1] {
+        var neighbor = point
+        neighbor[at] = if wraps { (x + length) % length } else { x }
+        if neighbor != point and 0 <= neighbor[at] < length { expected.push(neighbor) }
+      }
+    }
+
+    expect grid.neighbors(site).map(neighbor => points[neighbor]) == expected
+  }
+}
