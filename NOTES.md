@@ -16,7 +16,7 @@
 
 ## Other rules that a user would notice
 - An event with a rate above 0 fires and is tallied even if it leaves the states as they were, so it also keeps a lattice from freezing.
-- Starting takes one number from the source, for the first wait. Each event then takes two to pick it, and one for the next wait, unless it freezes the lattice. Changing that changes every seeded run.
+- Starting takes one number from the source, for the first wait, unless the lattice is frozen already. Each event then takes two to pick it, and one for the next wait, unless it freezes the lattice. Changing that changes every seeded run.
 - Rules that share a name share a tally, and a rule that has never fired has a tally of 0.
 - On a frozen lattice, `step` leaves the clock alone. `run_until` still moves it, and time in states keeps adding up.
 - A time that's in the past, or isn't finite, is refused before anything runs.

@@ -76,6 +76,12 @@ test "the supplied numbers decide the wait, and then the event" {
     and (second.time - 2.0.ln() * (0.1 + 0.2)).abs() < 1e-15
 }
 
+test "a lattice that's frozen from the start takes no numbers" {
+  var simulation = start(Lattice.new([[]]), [Cell.atom], [], Script { numbers: [] })
+  simulation.run_until(1.0)
+  expect simulation.step() == :frozen
+}
+
 // Atoms hop around a ring until they've all evaporated, which takes until about time 3.
 fn evaporation(seed: u32) -> Simulation<Cell, Cell> {
   events: List<Rule<Cell>> = [
@@ -138,6 +144,10 @@ test "a time that's out of order is explained" {
   var simulation = decay(1), message = ""
   _ = simulation.snapshots_at([2.0, 1.5]) catch e { message = "{e}" }
   expect message == "can't run until 1.5: it has to be a finite time from 2 on"
+
+  simulation.run_until(0.75)
+  simulation.run_until(0.25) catch e { message = "{e}" }
+  expect message == "can't run until 0.25: it has to be a finite time from 0.75 on"
 }
 
 test "time in a state includes the time since the last event" {
