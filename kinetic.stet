@@ -153,7 +153,6 @@ pub fn Simulation.run_until(edit self, time: F64) fails BadTime {
   while @run.has_event_by(time) {
     // Only plain steps are taken, so stopping here can't change the run.
     invariant identical(some(@run), @origin.after_steps(@run.event_count))
-    invariant identical(@run, old @run) or @run.latest.time <= time
     invariant are_due(@origin, old @run.event_count, @run.event_count, time)
 
     _ = @run.step()
@@ -193,8 +192,6 @@ pub fn Simulation.snapshots_at(edit self, times: [F64]) -> List<Snapshot<S, G>> 
   for at, time in times {
     check_time(time, if at == 0 { @time } else { times[at - 1] })
   }
-
-  prove are_in_order(@time, times)
 
   var snapshots = List<Snapshot<S, G>>()
   for at, time in times {

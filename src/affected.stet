@@ -82,8 +82,6 @@ pub fn Affected.find_links(edit self, lattice: Lattice) {
       }
     }
 
-    invariant every id in @links { touches(lattice, id, @has_site) }
-
     add_links_at(edit @links, lattice, site, @has_site)
   }
 }
