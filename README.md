@@ -87,25 +87,24 @@ An event's cost grows with the number of rules and of links near it, and with th
 
 ## What's proved
 
-These hold for any lattice and any rate functions, in calls that don't panic. The code is generic, and the proofs are checked with Int as the type of state.
+These hold for any lattice and any rate functions, in calls that don't panic. The code is generic, and the proofs are checked with Int and a few other types of state.
 
-- A simulation starts at time 0 with just the lattice, states and rules that you gave, and keeps that lattice and those rules. `state` and `states` return the same states that the rules see.
+- A simulation starts at time 0 with just the lattice, states and rules that you gave, and keeps that lattice and those rules. `state`, `states` and `Site.count` go by the same states that the rules see.
 - The listed events are just those that the rules allow on the present states, with the rates that they give, and the total rate is their sum.
 - An event fires only if its sites are in the states that its rule needs and its rate is above 0. It gives them the states that the rule says, and changes no other site. A hop or a swap only trades two states.
-- A conversion, a hop, a swap or a reaction never asks its rate function about a place whose states it doesn't apply to.
-- Firing an event only looks up new rates for its own sites, the sites that list those as neighbors, and the pairs with one of them at either end.
+- Events are picked by lottery, and each holds exactly as many tickets as its rate. Drawing the ticket is only tested.
+- Looking up the rate of a conversion, a hop, a swap or a reaction doesn't call its rate function if the rule doesn't apply to those states. That a simulation calls it in no other way is only tested.
+- Firing an event only looks up new rates for its own sites, the sites that list those as neighbors, and the pairs with one of them at either end. That the rest of a step looks up none is only tested.
 - However often you pause or take snapshots, the run is exactly where the same number of plain steps would have put it. `run_until` stops between the last event that's due and the next.
 - A snapshot holds just what `time`, `status`, `states`, `tallies`, `populations` and `time_in_states` return at that moment. Each one from `snapshots_at` is the one that running straight to its time would give.
 - A time is refused exactly when it isn't finite, or is before the clock or the time listed before it, and then nothing has run.
 - A lattice is reported as frozen exactly when no event is possible.
-- Each event is tallied once, under the name of its rule, and the tallies add up to `event_count`.
-- Each population is the number of sites that are now in that state or group.
-- Events are picked by lottery, and each holds exactly as many tickets as its rate.
+- Each event is tallied once, under the name of its rule, and the tallies add up to `event_count`. Each population is the number of sites that are now in that state or group. The time spent in each is only tested.
 
 ## What's only tested
 
-- Drawing the ticket and the wait from your random numbers, the clock's arithmetic, time in states, and which states are listed. Runs are compared, event for event, with a slow model that rescans the lattice, with pauses and at rates up to 2^62. They're also compared with exact results for a lattice gas, an exclusion process and the voter model.
-- That a step looks up each of those rates only once, and no others, and that an event costs far less than a scan. The lookups are counted on a running simulation, and a script times a million sites.
+- Drawing the ticket and the wait from your random numbers, the clock's arithmetic, time in states, which states are listed, and the order of `candidates`. Runs are compared, event for event, with a slow model that rescans the lattice. They include pauses, and rates up to 2^62. Others are compared with exact results for a lattice gas, an exclusion process and the voter model.
+- That a step looks up each affected rate just once, and costs far less than a scan. The lookups are counted on a running simulation, and a script times a million sites.
 - That `becomes` is only asked where the rate is above 0.
 - `Lattice.grid` and `fixed`.
 
