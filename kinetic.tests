@@ -216,3 +216,15 @@ test "a state can own memory, and goes where it hops" {
   while simulation.step() is :fired(_) {}
   expect simulation.states() == ["", "", "Ann"] and simulation.populations()["Ann"] == 1
 }
+
+fn head_count(visitors: Set<Text>) -> Int { visitors.size }
+
+test "a swap moves the sites' own states, and not the ones that its rule was given" {
+  nobody = Set<Text>()
+  move = Rule.swap("move", Set<Text>.of(["Ann", "Bob"]), nobody, fixed(_, 1))
+  rooms = [Set<Text>.of(["Bob", "Ann"]), nobody]
+  var simulation = start_grouped(Lattice.new([[1], []]), rooms, [move], random.new(1), head_count)
+  _ = simulation.step()
+  expect simulation.state(0).is_empty()
+  expect simulation.state(1).keys() == ["Bob", "Ann"]
+}
