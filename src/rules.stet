@@ -168,7 +168,8 @@ internal fn PairAction.outcome<S: Owned + Copy>(self, pair: Pair<S>) -> (S, S) {
   }
 }
 
-// Nothing is made or lost: each of the two sites ends up with what the other had.
+// Nothing is made or lost: each of the two sites ends up with just what the other had, and not
+// merely with something that's equal to it.
 spec fn trades<S: Owned + Copy + Equal>(action: PairAction<S>, pair: Pair<S>) -> Bool {
-  action.outcome(pair) == (pair.to.state, pair.from.state)
+  identical(action.outcome(pair), (pair.to.state, pair.from.state))
 }
