@@ -30,6 +30,7 @@ type SiteChange<S: Owned> = convert(from: S, to: S) | update(fn(Site<S>) -> S)
 
 type PairChange<S: Owned> =
   | hop(vacancy: S)
+  | swap(before: (S, S))
   | react(before: (S, S), after: (S, S))
   | update(fn(Pair<S>) -> (S, S))
 
@@ -80,7 +81,7 @@ pub fn Rule.swap<S: Owned + Copy + Equal>(
     }
   }
 
-  Rule.react(name, (first, second), (second, first), rate)
+  Rule { name, action: :on_pair(PairAction { change: :swap((first, second)), rate }) }
 }
 
 // A site and a neighbor that are in these two states both convert. If the two states are the same,
@@ -153,7 +154,7 @@ internal fn SiteAction.outcome<S: Owned + Copy>(self, site: Site<S>) -> S {
 internal fn PairAction.rate_at<S: Owned + Equal>(self, pair: Pair<S>) -> Rate {
   applies = match @change {
     :hop(vacancy) => pair.from.state != vacancy and pair.to.state == vacancy
-    :react(before, _) => pair.from.state == before.0 and pair.to.state == before.1
+    :swap(before) | :react(before, _) => pair.from.state == before.0 and pair.to.state == before.1
     :update(_) => true
   }
 
@@ -162,7 +163,7 @@ internal fn PairAction.rate_at<S: Owned + Equal>(self, pair: Pair<S>) -> Rate {
 
 internal fn PairAction.outcome<S: Owned + Copy>(self, pair: Pair<S>) -> (S, S) {
   match @change {
-    :hop(_) => (pair.to.state, pair.from.state)
+    :hop(_) | :swap(_) => (pair.to.state, pair.from.state)
     :react(_, after) => after
     :update(becomes) => becomes(pair)
   }
