@@ -33,8 +33,11 @@ pub type Simulation<S: Owned + Copy + Equal, G: Owned + Copy + Key, R: Owned + C
   pub readonly time: F64,
   origin: ProofOnly<Run<S, G, R>>,
 }
-  // Whatever pauses and snapshots there were, the run is just where plain steps would have put it.
-  claim identical(some(@run), @origin.after_steps(@run.event_count))
+  // It starts on course, and no pause or snapshot takes it off. This isn't a claim on every value,
+  // since a user's release would have to prove that of their source, and can't if it uses a port.
+  claim every method {
+    if (old self).is_on_course() { @is_on_course() }
+  }
   claim every method { identical(@origin, old @origin) }
 
   // It keeps the lattice, the rules and the groups that it started with.
@@ -152,8 +155,9 @@ pub fn Simulation.run_until(edit self, time: F64) fails BadTime {
   check_time(time, @time)
   while @run.has_event_by(time) {
     // Only plain steps are taken, so stopping here can't change the run.
-    invariant identical(some(@run), @origin.after_steps(@run.event_count))
-    invariant are_due(@origin, old @run.event_count, @run.event_count, time)
+    invariant if (old self).is_on_course() {
+      @is_on_course() and are_due(@origin, old @run.event_count, @run.event_count, time)
+    }
 
     _ = @run.step()
   }
@@ -175,7 +179,7 @@ pub fn Simulation.snapshots_at(edit self, times: [F64]) -> List<Snapshot<S, G>> 
   }
 
   // Each is the snapshot that running straight to its time would give, with no others on the way.
-  claim if succeeds {
+  claim if succeeds and (old self).is_on_course() {
     every at, time in times {
       if paused(old self, time) is some(then) { is_snapshot_of(result[at], then) }
     }
@@ -202,14 +206,19 @@ pub fn Simulation.snapshots_at(edit self, times: [F64]) -> List<Snapshot<S, G>> 
       @is_paused_at(old self, times[at - 1])
     }
 
-    invariant every done in 0..at {
-      if paused(old self, times[done]) is some(then) { is_snapshot_of(snapshots[done], then) }
+    invariant if (old self).is_on_course() {
+      every done in 0..at {
+        if paused(old self, times[done]) is some(then) { is_snapshot_of(snapshots[done], then) }
+      }
     }
 
     prove time.is_finite() and time >= @time
     @run_until(time)
     prove @is_paused_at(old self, time)
-    prove if paused(old self, time) is some(then) { identical(then, self) }
+    prove if (old self).is_on_course() and paused(old self, time) is some(then) {
+      identical(then, self)
+    }
+
     snapshots.push(@snapshot())
   }
 
@@ -326,6 +335,12 @@ spec fn Simulation.is_start_of(self, lattice: Lattice, states: [S], rules: [Rule
     and @run.latest.time == 0.0
     and @run.event_count == 0
     and identical(@origin, @run)
+    and @is_on_course()
+}
+
+// The run is just where plain steps from its start would have put it.
+spec fn Simulation.is_on_course(self) -> Bool {
+  identical(some(@run), @origin.after_steps(@run.event_count))
 }
 
 // The event was possible on this board, and leaves these sites.
@@ -348,7 +363,9 @@ spec fn Simulation.is_paused_at(self, before: Simulation<S, G, R>, time: F64) ->
     and identical(@origin, before.origin)
     and not (@run.next is some(next) and next.time <= time)
     and (identical(@run, before.run) or @run.latest.time <= time)
-    and are_due(@origin, before.run.event_count, @run.event_count, time)
+    and if before.is_on_course() {
+      @is_on_course() and are_due(@origin, before.run.event_count, @run.event_count, time)
+    }
 }
 
 // Each of the run's events from number `first` up to `end` is due by this time.
