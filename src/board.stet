@@ -160,6 +160,14 @@ pub fn Board.fire(edit self, ticket: Weight) -> Candidate {
   claim (old self).pick(ticket) is (its_rule, its_place)
     and result == (old self).candidate_at(its_rule, its_place)
 
+  // A neighbor that's listed twice makes two pairs, and the outcome is that of the one picked.
+  claim (old self).pick(ticket) is (its_rule, its_place)
+    and if @rules[its_rule].action is :on_pair(action) {
+      spec link = @lattice.links[its_place]
+      spec states = (@sites[link.from].state, @sites[link.to].state)
+      identical(states, action.outcome(pair_at(old @sites, link)))
+    }
+
   claim is_possible(old self, result) and is_outcome(old self, result, @sites)
   claim identical(@lattice, old @lattice) and identical(@rules, old @rules)
 

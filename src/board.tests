@@ -54,3 +54,13 @@ test "firing an event changes its sites, and the events around them" {
     Candidate { rule: 1, site: 3, neighbor: none, rate: 10 },
   ]
 }
+
+fn mark_position(pair: Pair<Int>) -> (Int, Int) { (pair.position, pair.position) }
+
+test "a neighbor that's listed twice gets the outcome of the listing that was picked" {
+  mark = Rule.on_pair("mark", mark_position, fixed(_, 1))
+  var board = Board.new(Lattice.new([[1, 1], []]), [9, 9], [mark])
+  position = each(0, 1)
+  _ = board.fire(position)
+  expect board.states() == [position, position]
+}
