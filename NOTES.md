@@ -3,21 +3,23 @@
 ## Open questions about the spec
 - **How far do "surroundings" reach?** We took them to be a site's listed neighbors, and for an event on two sites, the neighbors of both. A rate can see nothing else. To look further, list more neighbors.
 - **Is "time spent in each state" for each site, or for the lattice?** We add it up over all sites, so two sites that each hold a state for 3 units of time count as 6.
+- **Should a rule be told a neighbor's direction?** It only gets a position in the list of neighbors, and a grid leaves out those behind a wall. So a hop toward position 0 goes left everywhere but at the left wall, where it goes right. Giving directions would need a new field on `Pair`.
 
 ## Rules that must always hold
 1. The list of possible events, and its total rate, are what a fresh scan of the lattice would find.
-2. An event fires only when its conditions hold, and changes only its own sites.
+2. An event fires only when its conditions hold, and changes only its own sites. A hop or a swap moves the sites' own states, and never equal ones in their place.
 3. Each possible event is picked in proportion to its rate, and the wait for it is exponential in the total rate.
 4. Taking snapshots, or pausing, never changes the run.
 5. A lattice is reported as frozen exactly when no event is possible.
 6. The books balance: each event is tallied once, and each site's time goes to the state that it was in.
 7. A rate function is only asked about a place whose states its rule applies to, and `becomes` only about one whose rate is above 0.
 8. An event refreshes only the sites and pairs that can see it.
+9. A user's program can be released with any states and any source, including one that uses ports.
 
 ## Other rules that a user would notice
 - An event with a rate above 0 fires and is tallied even if it leaves the states as they were, so it also keeps a lattice from freezing.
 - Starting takes one number from the source, for the first wait, unless the lattice is frozen already. Each event then takes two to pick it, and one for the next wait, unless it freezes the lattice. Changing that changes every seeded run.
 - Rules that share a name share a tally, and a rule that has never fired has a tally of 0.
-- On a frozen lattice, `step` leaves the clock alone. `run_until` still moves it, and time in states keeps adding up.
+- On a frozen lattice, `step` leaves the clock alone. `run_until` still moves it, and time in states keeps adding up. A total that's too large for a float is infinite.
 - A time that's in the past, or isn't finite, is refused before anything runs.
 - A wrapped axis of length 1 gives no neighbors, and one of length 2 gives the same neighbor twice.

@@ -65,13 +65,13 @@ Sites are numbered from 0.
 
 `rate` is only asked about a place whose states its rule applies to. So a hop's can take it for granted that `from` holds something and `to` is vacant. `on_site` and `on_pair` apply everywhere, and their `becomes` is only asked where the rate is above 0.
 
-A `Site` has its `index`, its `state`, its `neighbors`' states, and `count(state)` to count those. A `Pair` has two Sites, `from` and `to`, and the `position` of `to` among the neighbors of `from`. Two sites that list each other make two pairs, one from each end.
+A `Site` has its `index`, its `state`, its `neighbors`' states, and `count(state)` to count those. A `Pair` has two Sites, `from` and `to`, and the `position` of `to` among the neighbors of `from`. Two sites that list each other make two pairs, one from each end. Beside a wall, `position` doesn't give the direction, since the missing neighbor is left out. Compare `from.index` with `to.index` there.
 
 ## Simulations
 
 | Call | What it does |
 |-|-|
-| `start(lattice, states, rules, source)` | Starts at time 0. The source is a `random.Rng`, or a type of yours that `is kinetic.Source`. The simulation keeps its own copy, so give each run a different one, such as `random.stream(seed, run)`. |
+| `start(lattice, states, rules, source)` | Starts at time 0. The simulation keeps its own copy of the source, so give each run a different one, such as `random.stream(seed, run)`. |
 | `start_grouped(lattice, states, rules, source, group_of)` | The same, but counts sites and time by `group_of(state)`. Use it for states that can't be a Map's keys, such as floats, or that rarely repeat. |
 | `step()` | Fires the next event, and returns `:fired(event)` or `:frozen`. |
 | `run_until(time)` | Fires every event up to and including that time. |
@@ -83,15 +83,17 @@ A `Site` has its `index`, its `state`, its `neighbors`' states, and `count(state
 | `tallies()`, `event_count()` | How many events have fired, by rule name and in all. |
 | `populations()`, `time_in_states()` | The number of sites in each state, and the time spent in it, added up over the sites. A state is listed once some site has been in it. |
 
-An event's cost grows with the number of rules and of links near it, and with the logarithm of the lattice's size. For one swap rule on a square grid, bench/main.stet measured about 1 microsecond an event with 4,000 sites, and 5 with a million, which took about 300 MB.
+The source is a `random.Rng`, or a type of yours that `is kinetic.Source`. All 64 bits from its `next_bits` have to be random, so join two numbers from a 32-bit generator. It may take them from a port, such as `Random`, but copies of a simulation then share them.
+
+An event's cost grows with the number of rules and of links near it, and with the logarithm of the lattice's size. For one swap rule on a square grid, bench/main.stet measured about 1 microsecond an event with 4,000 sites, and 5 with a million, which took about 300 MB. `count` reads every neighbor, so a rule on pairs that calls it is slow near a hub: about 1 ms an event with 5,000 neighbors, and 100 ms with 50,000.
 
 ## What's proved
 
-These hold for any lattice and any rate functions, in calls that don't panic. The code is generic, and the proofs are checked with Int and a few other types of state.
+These hold for any lattice and any rate functions, in calls that don't panic. The code is generic, and the proofs are checked with Int and a few other types of state. Those about pauses and `snapshots_at` are for a source that uses no ports, such as a `random.Rng`.
 
 - A simulation starts at time 0 with just the lattice, states and rules that you gave, and keeps that lattice and those rules. `state`, `states` and `Site.count` go by the same states that the rules see.
 - The listed events are just those that the rules allow on the present states, with the rates that they give, and the total rate is their sum.
-- An event fires only if its sites are in the states that its rule needs and its rate is above 0. It gives them the states that the rule says, and changes no other site. A hop or a swap only trades two states.
+- An event fires only if its sites are in the states that its rule needs and its rate is above 0. It gives them the states that the rule says, and changes no other site. A hop or a swap only trades two states, and moves each one whole, including anything that `==` doesn't compare.
 - Events are picked by lottery, and each holds exactly as many tickets as its rate. Drawing the ticket is only tested.
 - Looking up the rate of a conversion, a hop, a swap or a reaction doesn't call its rate function if the rule doesn't apply to those states. That a simulation calls it in no other way is only tested.
 - Firing an event only looks up new rates for its own sites, the sites that list those as neighbors, and the pairs with one of them at either end. That the rest of a step looks up none is only tested.
@@ -107,5 +109,6 @@ These hold for any lattice and any rate functions, in calls that don't panic. Th
 - That a step looks up each affected rate just once, and costs far less than a scan. The lookups are counted on a running simulation, and a script times a million sites.
 - That `becomes` is only asked where the rate is above 0.
 - `Lattice.grid` and `fixed`.
+- That another project can add the package, and prove and run it with its own states and sources, including ones that use ports.
 
 A negative rate, or a site number that's out of range, is caught at run time, and panics.
