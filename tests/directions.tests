@@ -1,6 +1,6 @@
 // Checks that a direction means the same at every site, including beside a wall.
 
-import kinetic { Lattice, Pair, Rate, Rule, Site }
+import kinetic { Axis, Lattice, Pair, Rate, Rule, Site }
 import random
 
 fn toward(pair: Pair<Int>, direction: Int, rate: Rate) -> Rate {
@@ -30,4 +30,51 @@ test "grains that fall in a closed box settle on its floor" (seed: u32) {
   for _ in 0..12 { expect box.step() is :fired(_) }
   expect box.status() is :frozen(_)
   expect box.states() == List.filled_by(16, site => Int(site < 4))
+}
+
+type Length = Int where 1 <= it <= 4
+
+// Returns the site that's one step away, by its coordinates, or none if there's no other site
+// there.
+fn step_from(shape: [(Length, Bool)], site: Int, direction: Int) -> Int? {
+  if not (0 <= direction < 2 * shape.size) { return none }
+
+  var point = List<Int>(), rest = site
+  for (length, _) in shape {
+    point.push(rest % length)
+    rest /= length
+  }
+
+  axis = direction / 2
+  (length, wraps) = shape[axis]
+  point[axis] += if direction % 2 == 0 { -1 } else { 1 }
+  if wraps { point[axis] = point[axis].floor_mod(length) }
+  if not (0 <= point[axis] < length) { return none }
+
+  var to = 0
+  for at, x in reverse point { to = to * shape[at].0 + x }
+  if to == site { none } else { to }
+}
+
+fn grid_of(shape: [(Length, Bool)]) -> Lattice {
+  Lattice.grid(shape.map(((length, wraps)) => {
+    if wraps { Axis.wrapped(length) } else { Axis.walled(length) }
+  }))
+}
+
+fn unchanged(pair: Pair<Int>) -> (Int, Int) { (pair.from.state, pair.to.state) }
+
+test "on any grid, a direction leads the same way from every site" (axes: List<(Length, Bool)>) {
+  shape = axes.first_items(4)
+  grid = grid_of(shape)
+  for direction in 0..=2 * shape.size {
+    var expected = List<(Size, Size?)>()
+    for site in 0..grid.size {
+      if step_from(shape, site, direction) is some(to) { expected.push((site, to)) }
+    }
+
+    rule = Rule.on_pair("look", unchanged, toward(_, direction, 1))
+    simulation = kinetic.start(grid, List.filled(grid.size, 0), [rule], random.new(1))
+    expect simulation.candidates().map(event => (event.site, event.neighbor)) == expected
+  }
 }
