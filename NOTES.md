@@ -3,7 +3,6 @@
 ## Open questions about the spec
 - **How far do "surroundings" reach?** We took them to be a site's listed neighbors, and for an event on two sites, the neighbors of both. A rate can see nothing else. To look further, list more neighbors.
 - **Is "time spent in each state" for each site, or for the lattice?** We add it up over all sites, so two sites that each hold a state for 3 units of time count as 6.
-- **Should a rule be told a neighbor's direction?** It only gets a position in the list of neighbors, and a grid leaves out those behind a wall. So a hop toward position 0 goes left everywhere but at the left wall, where it goes right. Giving directions would need a new field on `Pair`.
 
 ## Rules that must always hold
 1. The list of possible events, and its total rate, are what a fresh scan of the lattice would find.
@@ -15,6 +14,8 @@
 7. A rate function is only asked about a place whose states its rule applies to, and `becomes` only about one whose rate is above 0.
 8. An event refreshes only the sites and pairs that can see it.
 9. A user's program can be released with any states and any source, including one that uses ports.
+10. A direction means the same at every site.
+11. A seed keeps giving the same events at the same times, from one version to the next.
 
 ## Other rules that a user would notice
 - An event with a rate above 0 fires and is tallied even if it leaves the states as they were, so it also keeps a lattice from freezing.

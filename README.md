@@ -45,10 +45,10 @@ demo/main.stet draws a growing crystal, coarsening droplets and a spreading opin
 
 ## Lattices
 
-Sites are numbered from 0.
+Sites are numbered from 0. Each neighbor has a direction, which is a whole number from 0.
 
-- `Lattice.new([[1, 2], [0], []])` takes each site's neighbors, for any shape or network. They may be one-way or repeated. It fails if one doesn't exist or is the site itself.
-- `Lattice.grid([:wrapped(64), :walled(16)])` makes a grid with any number of axes. The site at (x, y) is `x + width * y`. Its neighbors are listed as x - 1, x + 1, y - 1 and y + 1, leaving out any behind a wall.
+- `Lattice.new([[1, 2], [0], []])` takes each site's neighbors, for any shape or network. They may be one-way or repeated. It fails if one doesn't exist or is the site itself. A neighbor's direction is its position in the list.
+- `Lattice.grid([:wrapped(64), :walled(16)])` makes a grid with any number of axes. The site at (x, y) is `x + width * y`. Its neighbors are listed as x - 1, x + 1, y - 1 and y + 1, leaving out any behind a wall. At every site, direction 0 is x - 1, 1 is x + 1, 2 is y - 1, 3 is y + 1, and so on. An axis of length 1 still takes up its two numbers.
 
 ## Rules
 
@@ -65,7 +65,15 @@ Sites are numbered from 0.
 
 `rate` is only asked about a place whose states its rule applies to. So a hop's can take it for granted that `from` holds something and `to` is vacant. `on_site` and `on_pair` apply everywhere, and their `becomes` is only asked where the rate is above 0.
 
-A `Site` has its `index`, its `state`, its `neighbors`' states, and `count(state)` to count those. A `Pair` has two Sites, `from` and `to`, and the `position` of `to` among the neighbors of `from`. Two sites that list each other make two pairs, one from each end. Beside a wall, `position` doesn't give the direction, since the missing neighbor is left out. Compare `from.index` with `to.index` there.
+A `Site` has its `index`, its `state`, its `neighbors`' states, and `count(state)` to count those. A `Pair` has two Sites, `from` and `to`, the `direction` of `to` from `from`, and the `position` of `to` among the neighbors of `from`. Two sites that list each other make two pairs, one from each end.
+
+This hop drives particles to the right, along a grid's first axis:
+
+```stet
+fn rightward(pair: Pair<Spot>) -> Rate { if pair.direction == 1 { 10 } else { 0 } }
+
+fn drift() -> Rule<Spot> { Rule.hop("drift", :bare, rightward) }
+```
 
 ## Simulations
 

@@ -65,15 +65,20 @@ fn scan<S: Owned + Copy + Equal>(
 
   match rule.action {
     :on_site(action) => sites.map(site => Weight(action.rate_at(site)))
-    :on_pair(action) => lattice.links.map(link => Weight(action.rate_at(pair_at(sites, link))))
+    :on_pair(action) => List.filled_by(lattice.links.size, id => {
+      Weight(action.rate_at(pair_at(sites, lattice, id)))
+    })
   }
 }
 
-fn pair_at<S: Owned>(sites: [Site<S>], link: Link) -> Pair<S> {
-  claim identical(result.from, sites[link.from]) and identical(result.to, sites[link.to])
-  claim result.position == link.position
+fn pair_at<S: Owned>(sites: [Site<S>], lattice: Lattice, id: Size) -> Pair<S> {
+  claim identical(result.from, sites[lattice.links[id].from])
+  claim identical(result.to, sites[lattice.links[id].to])
+  claim result.position == id - lattice.first_link[lattice.links[id].from]
+  claim result.direction == lattice.links[id].direction
 
-  Pair { from: sites[link.from], to: sites[link.to], position: link.position }
+  Link { from, to, direction } = lattice.links[id]
+  Pair { from: sites[from], to: sites[to], position: lattice.position_of(id), direction }
 }
 
 pub fn Board.total_rate(self) -> Weight {
@@ -165,7 +170,7 @@ pub fn Board.fire(edit self, ticket: Weight) -> Candidate {
     and if @rules[its_rule].action is :on_pair(action) {
       spec link = @lattice.links[its_place]
       spec states = (@sites[link.from].state, @sites[link.to].state)
-      identical(states, action.outcome(pair_at(old @sites, link)))
+      identical(states, action.outcome(pair_at(old @sites, @lattice, its_place)))
     }
 
   claim is_possible(old self, result) and is_outcome(old self, result, @sites)
@@ -189,7 +194,7 @@ pub fn Board.fire(edit self, ticket: Weight) -> Candidate {
     }
     :on_pair(action) => {
       link = @lattice.links[place]
-      (from_state, to_state) = action.outcome(pair_at(@sites, link))
+      (from_state, to_state) = action.outcome(pair_at(@sites, @lattice, place))
       set_state(edit @sites, edit @affected, @lattice, link.from, from_state)
       set_state(edit @sites, edit @affected, @lattice, link.to, to_state)
     }
@@ -234,11 +239,10 @@ fn set_state<S: Owned + Copy>(
 
     invariant every other, link in lattice.links {
       lattice.links_into[index][at..].has(other)
-        or identical(sites[link.from].neighbors[link.position], sites[link.to].state)
+        or identical(sites[link.from].neighbors[lattice.position_of(other)], sites[link.to].state)
     }
 
-    link = lattice.links[id]
-    sites[link.from].neighbors[link.position] = state
+    sites[lattice.links[id].from].neighbors[lattice.position_of(id)] = state
   }
 
   affected.add_around(lattice, index)
@@ -266,8 +270,7 @@ fn refresh<S: Owned + Copy + Equal>(
 
     match rule.action {
       :on_site(action) => refresh_sites(edit trees[at], action, sites, affected.sites)
-      :on_pair(action) =>
-        refresh_links(edit trees[at], action, sites, lattice.links, affected.links)
+      :on_pair(action) => refresh_links(edit trees[at], action, sites, lattice, affected.links)
     }
   }
 }
@@ -299,24 +302,23 @@ fn refresh_links<S: Owned + Equal>(
   edit tree: RateTree,
   action: PairAction<S>,
   sites: [Site<S>],
-  links: [Link],
+  lattice: Lattice,
   stale: [Size],
 ) {
-  proved require tree.rates.size == links.size
-  proved require every link in links { link.from < sites.size and link.to < sites.size }
-  proved require every id, link in links {
-    stale.has(id) or tree.rates[id] == action.rate_at(pair_at(sites, link))
+  proved require tree.rates.size == lattice.links.size and sites.size == lattice.size
+  proved require every id, rate in tree.rates {
+    stale.has(id) or rate == action.rate_at(pair_at(sites, lattice, id))
   }
 
-  claim tree.rates.size == links.size
-  claim every id, link in links { tree.rates[id] == action.rate_at(pair_at(sites, link)) }
+  claim tree.rates.size == lattice.links.size
+  claim every id, rate in tree.rates { rate == action.rate_at(pair_at(sites, lattice, id)) }
 
   for at, id in stale {
-    invariant tree.rates.size == links.size and every other, link in links {
-      stale[at..].has(other) or tree.rates[other] == action.rate_at(pair_at(sites, link))
+    invariant tree.rates.size == lattice.links.size and every other, rate in tree.rates {
+      stale[at..].has(other) or rate == action.rate_at(pair_at(sites, lattice, other))
     }
 
-    tree.set(id, action.rate_at(pair_at(sites, links[id])))
+    tree.set(id, action.rate_at(pair_at(sites, lattice, id)))
   }
 }
 
@@ -335,8 +337,8 @@ spec fn are_in_step<S: Owned>(sites: [Site<S>], lattice: Lattice) -> Bool {
       site.index == index
         and site.neighbors.size == lattice.first_link[index + 1] - lattice.first_link[index]
     })
-    and every link in lattice.links {
-      identical(sites[link.from].neighbors[link.position], sites[link.to].state)
+    and every id, link in lattice.links {
+      identical(sites[link.from].neighbors[lattice.position_of(id)], sites[link.to].state)
     }
 }
 
@@ -351,7 +353,7 @@ spec fn is_fresh<S: Owned + Copy + Equal>(
     :on_site(action) => rates.size == sites.size
       and every index, site in sites { rates[index] == action.rate_at(site) }
     :on_pair(action) => rates.size == lattice.links.size
-      and every id, link in lattice.links { rates[id] == action.rate_at(pair_at(sites, link)) }
+      and every id, rate in rates { rate == action.rate_at(pair_at(sites, lattice, id)) }
   }
 }
 
@@ -380,10 +382,10 @@ pub spec fn is_possible<S: Owned + Copy + Equal>(board: Board<S>, event: Candida
     and match board.rules[event.rule].action {
       :on_site(action) =>
         event.neighbor is none and event.rate == action.rate_at(board.sites[event.site])
-      :on_pair(action) => any link in board.lattice.links {
+      :on_pair(action) => any id, link in board.lattice.links {
         link.from == event.site
           and event.neighbor == some(link.to)
-          and event.rate == action.rate_at(pair_at(board.sites, link))
+          and event.rate == action.rate_at(pair_at(board.sites, board.lattice, id))
       }
     }
 }
@@ -405,8 +407,8 @@ pub spec fn is_outcome<S: Owned + Copy + Equal>(
     and match board.rules[event.rule].action {
       :on_site(action) =>
         identical(after[event.site].state, action.outcome(board.sites[event.site]))
-      :on_pair(action) => any link in board.lattice.links {
-        spec pair = pair_at(board.sites, link)
+      :on_pair(action) => any id, link in board.lattice.links {
+        spec pair = pair_at(board.sites, board.lattice, id)
         link.from == event.site
           and event.neighbor == some(link.to)
           and action.rate_at(pair) > 0
@@ -420,8 +422,8 @@ pub spec fn has_no_events<S: Owned + Copy + Equal>(board: Board<S>) -> Bool {
   every rule in board.rules {
     match rule.action {
       :on_site(action) => every site in board.sites { action.rate_at(site) == 0 }
-      :on_pair(action) => every link in board.lattice.links {
-        action.rate_at(pair_at(board.sites, link)) == 0
+      :on_pair(action) => every id in 0..board.lattice.links.size {
+        action.rate_at(pair_at(board.sites, board.lattice, id)) == 0
       }
     }
   }

@@ -1,7 +1,7 @@
 // Sites, and which of them are neighbors. A lattice holds no states, and never changes.
 
-// Leads from a site to one of its neighbors, which has this position in the site's list of them.
-pub data Link { from: Size, to: Size, position: Size }
+// Leads from a site to its neighbor in this direction.
+pub data Link { from: Size, to: Size, direction: Size }
 
 // Sites are numbered from 0, and so are links. A site's own links have consecutive numbers, from
 // first_link[site] up to first_link[site + 1].
@@ -18,10 +18,7 @@ pub type Lattice {
   claim every site in 0..@size { @first_link[site] <= @first_link[site + 1] <= @links.size }
 
   // Each link is listed at both of its ends.
-  claim every id, link in @links {
-    id == @first_link[link.from] + link.position and id < @first_link[link.from + 1]
-  }
-
+  claim every id, link in @links { @first_link[link.from] <= id < @first_link[link.from + 1] }
   claim every id, link in @links { @links_into[link.to].has(id) }
 
   // Nothing else is listed there.
@@ -44,7 +41,8 @@ BadNeighbor is Shown {
 }
 
 // Makes a lattice of any shape from each site's list of neighbors. A neighbor doesn't have to list
-// the site in return, and one that's listed twice counts twice.
+// the site in return, and one that's listed twice counts twice. A neighbor's direction is its
+// position in the list.
 pub fn Lattice.new(neighbors: [List<Int>]) -> Lattice fails BadNeighbor {
   claim succeeds == every site, list in neighbors {
     every to in list { 0 <= to < neighbors.size and to != site }
@@ -55,38 +53,41 @@ pub fn Lattice.new(neighbors: [List<Int>]) -> Lattice fails BadNeighbor {
       and every site, list in neighbors { lists(result.links, result.first_link, site, list) }
   }
 
-  size = neighbors.size
+  // Each neighbor's direction is its position.
+  claim if succeeds {
+    every id, link in result.links { link.direction == result.position_of(id) }
+  }
+
+  Lattice.build(neighbors.size, site => neighbors[site].map(to => some(to)))
+}
+
+// Asks for one site's slots at a time, so that a large lattice's needn't all be held at once. A
+// slot's number is its direction, and it's none if there's no neighbor that way.
+fn Lattice.build(size: Size, slots_of: pure fn(Size) -> List<Int?>) -> Lattice fails BadNeighbor {
   var links = List<Link>(), first_link: List<Size> = [0]
-  for from, list in neighbors {
+  for from in 0..size {
     invariant first_link.size == from + 1 and first_link[from] == links.size
 
     invariant every id, link in links {
       link.from < from
         and link.to < size
         and link.from != link.to
-        and id == first_link[link.from] + link.position
-        and id < first_link[link.from + 1]
+        and first_link[link.from] <= id < first_link[link.from + 1]
     }
 
-    links.append(links_from(from, list, size))
+    links.append(links_from(from, slots_of(from), size))
     first_link.push(links.size)
   }
 
   Lattice { links_into: links_by_destination(links, size), links, first_link, size }
 }
 
-fn links_from(from: Size, neighbors: [Int], site_count: Size) -> List<Link> fails BadNeighbor {
-  claim succeeds == every to in neighbors { 0 <= to < site_count and to != from }
-  claim if succeeds {
-    result.size == neighbors.size and every position, link in result {
-      link.from == from and link.to == neighbors[position] and link.position == position
-    }
-  }
-
+fn links_from(from: Size, slots: [Int?], site_count: Size) -> List<Link> fails BadNeighbor {
   var links = List<Link>()
-  for position, to in neighbors {
+  for direction, slot in slots {
+    to = slot else continue
     if to < 0 or to >= site_count or to == from { fail BadNeighbor { site: from, neighbor: to } }
-    links.push(Link { from, to, position })
+    links.push(Link { from, to, direction })
   }
 
   links
@@ -112,6 +113,9 @@ pub fn Lattice.neighbors(self, site: Int) -> List<Int> {
 
   @links[@first_link[site]..@first_link[site + 1]].map(link => link.to)
 }
+
+// Returns where a link's neighbor comes in its site's list of them.
+internal fn Lattice.position_of(self, id: Size) -> Size { id - @first_link[@links[id].from] }
 
 // Whether a site's links lead to just these neighbors, in order.
 spec fn lists(links: [Link], first_link: [Size], site: Int, neighbors: [Int]) -> Bool {
@@ -141,26 +145,26 @@ fn Axis.step(self, from: Int, step: Int) -> Int? {
 
 // Makes a line, a square grid, a cubic one and so on, with one axis for each dimension. The site at
 // (x, y) is number x + width * y. Its neighbors are listed as x - 1, x + 1, y - 1 and y + 1,
-// leaving out any that are behind a wall.
+// leaving out any that are behind a wall. Their directions are 0, 1, 2 and 3 at every site.
 pub fn Lattice.grid(axes: [Axis]) -> Lattice {
   var size: Size = 1
   for axis in axes { size *= axis.length() }
 
-  Lattice.new(List.filled_by(size, site => grid_neighbors(axes, site))) catch _ {
+  Lattice.build(size, site => grid_slots(axes, site)) catch _ {
     panic("a step along an axis leads to another site of the grid")
   }
 }
 
-fn grid_neighbors(axes: [Axis], site: Int) -> List<Int> {
-  var neighbors = List<Int>(), stride = 1
+fn grid_slots(axes: [Axis], site: Int) -> List<Int?> {
+  var slots = List<Int?>(), stride = 1
   for axis in axes {
     from = site / stride % axis.length()
     for step in [-1, 1] {
-      if axis.step(from, step) is some(to) { neighbors.push(site + (to - from) * stride) }
+      slots.push(axis.step(from, step).map(to => site + (to - from) * stride))
     }
 
     stride *= axis.length()
   }
 
-  neighbors
+  slots
 }

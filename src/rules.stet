@@ -17,7 +17,8 @@ pub fn Site.count<S: Owned + Equal>(self, state: S) -> Size {
 }
 
 // What a rule sees of a site and one of its neighbors, which has this position in from.neighbors.
-pub data Pair<S: Owned> { from: read Site<S>, to: read Site<S>, position: Size }
+// A missing neighbor shifts the positions after it, but a direction means the same at every site.
+pub data Pair<S: Owned> { from: read Site<S>, to: read Site<S>, position: Size, direction: Size }
 
 pub type Rule<S: Owned> { pub readonly name: Text, internal readonly action: Action<S> }
 

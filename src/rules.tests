@@ -14,7 +14,7 @@ fn try_pair(rule: Rule<Cell>, from_state: Cell, to_state: Cell) -> (Rate, (Cell,
   :on_pair(action) = rule.action else panic("the rule is for sites")
   from = site(from_state, [to_state])
   to = site(to_state, [from_state])
-  pair = Pair { from, to, position: 0 }
+  pair = Pair { from, to, position: 0, direction: 0 }
   if action.rate_at(pair) > 0 { (action.rate_at(pair), action.outcome(pair)) } else { none }
 }
 

@@ -1,10 +1,10 @@
 // Checks that a direction means the same at every site, including beside a wall.
 
-import kinetic { Axis, Lattice, Pair, Rate, Rule, Site }
+import kinetic { Axis, Candidate, Lattice, Pair, Rate, Rule, Site }
 import random
 
 fn toward(pair: Pair<Int>, direction: Int, rate: Rate) -> Rate {
-  if pair.position == direction { rate } else { 0 }
+  if pair.direction == direction { rate } else { 0 }
 }
 
 fn only_at(site: Site<Int>, index: Int, rate: Rate) -> Rate {
@@ -77,4 +77,49 @@ test "on any grid, a direction leads the same way from every site" (axes: List<(
     simulation = kinetic.start(grid, List.filled(grid.size, 0), [rule], random.new(1))
     expect simulation.candidates().map(event => (event.site, event.neighbor)) == expected
   }
+}
+
+// Each state is its site's number, so a pair's rate spells out where it leads and how.
+fn spell_out(pair: Pair<Int>) -> Rate {
+  1000 + 100 * pair.to.state + 10 * pair.direction + pair.position
+}
+
+// Returns the neighbor, the direction and the position of each of a site's pairs.
+fn pairs_of(lattice: Lattice, site: Int) -> List<(Int, Int, Int)> {
+  rule = Rule.on_pair("look", unchanged, spell_out)
+  simulation =
+    kinetic.start(lattice, List.filled_by(lattice.size, at => Int(at)), [rule], random.new(1))
+  events = simulation.candidates().filter(event => event.site == site)
+  events.map(event => (event.rate / 100 % 10, event.rate / 10 % 10, event.rate % 10))
+}
+
+test "a wall shifts positions, but not directions" {
+  grid = Lattice.grid([:walled(3), :walled(2)])
+  expect pairs_of(grid, 0) == [(1, 1, 0), (3, 3, 1)]
+  expect pairs_of(grid, 4) == [(3, 0, 0), (5, 1, 1), (1, 2, 2)]
+  expect pairs_of(grid, 5) == [(4, 0, 0), (2, 2, 1)]
+}
+
+test "in a list of neighbors, a direction is a position" {
+  expect pairs_of(Lattice.new([[2, 1], [], []]), 0) == [(2, 0, 0), (1, 1, 1)]
+}
+
+test "an axis of length 1 keeps its directions, and a wrapped one of length 2 has both" {
+  grid = Lattice.grid([:wrapped(1), :wrapped(2)])
+  expect pairs_of(grid, 0) == [(1, 2, 0), (1, 3, 1)]
+
+  simulation = kinetic.start(grid, [1, 0], [Rule.hop("up", 0, toward(_, 3, 1))], random.new(1))
+  expect simulation.candidates() == [Candidate { rule: 0, site: 0, neighbor: 1, rate: 1 }]
+}
+
+fn mark_direction(pair: Pair<Int>) -> (Int, Int) { (pair.direction, pair.position) }
+
+test "`becomes` is told the direction of the pair that fires" {
+  direction = each(2, 3)
+  mark = Rule.on_pair("mark", mark_direction, toward(_, direction, 1))
+  grid = Lattice.grid([:walled(1), :wrapped(2)])
+  var simulation = kinetic.start(grid, [9, 9], [mark], random.new(1))
+  :fired(event) = simulation.step() else panic("it never freezes")
+  expect simulation.state(event.site) == direction
+  expect simulation.state(1 - event.site) == direction - 2
 }

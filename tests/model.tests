@@ -77,7 +77,7 @@ fn Model.scan(self) -> List<Move> {
         var states = @states
         (states[site], states[neighbor]) = outcome
         (from, to) = (@site(site), @site(neighbor))
-        rate = pair_rate(Pair { from, to, position }, rule)
+        rate = pair_rate(Pair { from, to, position, direction: position }, rule)
         moves.push(Move { candidate: Candidate { rule, site, neighbor, rate }, states })
       }
     }
