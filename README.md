@@ -48,6 +48,7 @@ demo/main.stet draws a growing crystal, coarsening droplets and a spreading opin
 Sites are numbered from 0. Each neighbor has a direction, which is a whole number from 0.
 
 - `Lattice.new([[1, 2], [0], []])` takes each site's neighbors, for any shape or network. They may be one-way or repeated. It fails if one doesn't exist or is the site itself. A neighbor's direction is its position in the list.
+- `Lattice.from_slots([[none, 1], [0, 2], [1, none]])` is the same, for a shape with edges, such as a triangular patch. A neighbor's direction is the number of its slot. An empty slot is no neighbor, so it makes no pair and takes no position.
 - `Lattice.grid([:wrapped(64), :walled(16)])` makes a grid with any number of axes. The site at (x, y) is `x + width * y`. Its neighbors are listed as x - 1, x + 1, y - 1 and y + 1, leaving out any behind a wall. At every site, direction 0 is x - 1, 1 is x + 1, 2 is y - 1, 3 is y + 1, and so on. An axis of length 1 still takes up its two numbers.
 
 ## Rules

@@ -61,8 +61,13 @@ pub fn Lattice.new(neighbors: [List<Int>]) -> Lattice fails BadNeighbor {
   Lattice.build(neighbors.size, site => neighbors[site].map(to => some(to)))
 }
 
-// Asks for one site's slots at a time, so that a large lattice's needn't all be held at once. A
-// slot's number is its direction, and it's none if there's no neighbor that way.
+// Makes a lattice of a shape that has edges, from each site's slots. A slot's number is its
+// direction, and it's none if the site has no neighbor that way.
+pub fn Lattice.from_slots(slots: [List<Int?>]) -> Lattice fails BadNeighbor {
+  Lattice.build(slots.size, site => slots[site])
+}
+
+// Asks for one site's slots at a time, so that a large grid's needn't all be held at once.
 fn Lattice.build(size: Size, slots_of: pure fn(Size) -> List<Int?>) -> Lattice fails BadNeighbor {
   var links = List<Link>(), first_link: List<Size> = [0]
   for from in 0..size {

@@ -13,6 +13,17 @@ test "a neighbor has to be another site" {
   expect Lattice.new([[1], [0, neighbor]]) fails BadNeighbor { site: 1, neighbor }
 }
 
+test "an empty slot is no neighbor" {
+  expect all_neighbors(Lattice.from_slots([[none, 1], [0, 2], [1, none]])) == [[1], [0, 2], [1]]
+  expect all_neighbors(Lattice.from_slots([[none, none], []])) == [[], []]
+}
+
+test "a slot has to hold another site, or be empty" {
+  expect Lattice.from_slots([[none, 0]]) fails BadNeighbor { site: 0, neighbor: 0 }
+  neighbor = each(-1, 2, 5)
+  expect Lattice.from_slots([[none, neighbor], []]) fails BadNeighbor { site: 0, neighbor }
+}
+
 test "a bad neighbor is explained" {
   expect "{BadNeighbor { site: 1, neighbor: 1 }}" == "site 1 lists itself as a neighbor"
   expect "{BadNeighbor { site: 1, neighbor: 7 }}"

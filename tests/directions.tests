@@ -123,3 +123,11 @@ test "`becomes` is told the direction of the pair that fires" {
   expect simulation.state(event.site) == direction
   expect simulation.state(1 - event.site) == direction - 2
 }
+
+test "a particle follows a slot's direction to the edge" {
+  line = Lattice.from_slots([[none, 1], [0, 2], [1, none]])
+  back = Rule.hop("back", 0, toward(_, 0, 1))
+  var simulation = kinetic.start(line, [0, 0, 1], [back], random.new(1))
+  for _ in 0..2 { expect simulation.step() is :fired(_) }
+  expect simulation.status() is :frozen(_) and simulation.states() == [1, 0, 0]
+}

@@ -13,7 +13,8 @@ fn site_rate(site: Site<Cell>, salt: Int) -> Rate {
 }
 
 fn pair_rate(pair: Pair<Cell>, salt: Int) -> Rate {
-  (site_rate(pair.from, salt + pair.position) + 2 * site_rate(pair.to, salt)) % 5
+  (site_rate(pair.from, salt + pair.position + 7 * pair.direction) + 2 * site_rate(pair.to, salt))
+    % 5
 }
 
 // The model works in units of `speed`, so it doesn't need these.
@@ -37,11 +38,12 @@ fn Kind.rule(self, salt: Int, speed: Int) -> Rule<Cell> {
 }
 
 // Each rule's salt is its position in the list of kinds.
-data Model { neighbors: List<List<Int>>, states: List<Cell>, kinds: List<Kind> }
+data Model { slots: List<List<Int?>>, states: List<Cell>, kinds: List<Kind> }
 data Move { candidate: Candidate, states: List<Cell> }
 
 fn Model.site(self, index: Int) -> Site<Cell> {
-  Site { index, state: @states[index], neighbors: @neighbors[index].map(other => @states[other]) }
+  neighbors = @slots[index].filter_map(slot => slot.map(other => @states[other]))
+  Site { index, state: @states[index], neighbors }
 }
 
 fn Model.site_outcome(self, kind: Kind, site: Int) -> Cell? {
@@ -64,7 +66,7 @@ table pair_outcome(kind: Kind, from: Cell, to: Cell) -> (Cell, Cell)? {
 fn Model.scan(self) -> List<Move> {
   var moves = List<Move>()
   for rule, kind in @kinds {
-    for site, neighbors in @neighbors {
+    for site, slots in @slots {
       if @site_outcome(kind, site) is some(state) {
         var states = @states
         states[site] = state
@@ -72,12 +74,14 @@ fn Model.scan(self) -> List<Move> {
         moves.push(Move { candidate: Candidate { rule, site, neighbor: none, rate }, states })
       }
 
-      for position, neighbor in neighbors {
+      for direction, slot in slots {
+        neighbor = slot else continue
+        position = slots[..direction].count(earlier => earlier is not none)
         outcome = pair_outcome(kind, @states[site], @states[neighbor]) else continue
         var states = @states
         (states[site], states[neighbor]) = outcome
         (from, to) = (@site(site), @site(neighbor))
-        rate = pair_rate(Pair { from, to, position, direction: position }, rule)
+        rate = pair_rate(Pair { from, to, position, direction }, rule)
         moves.push(Move { candidate: Candidate { rule, site, neighbor, rate }, states })
       }
     }
@@ -89,14 +93,20 @@ fn Model.scan(self) -> List<Move> {
 type SiteCount = Int where 1 <= it <= 24
 
 // Its links may be one-way or repeated, and some sites have none.
-fn random_model(edit rng: random.Rng, size: SiteCount, kinds: [Kind]) -> Model {
-  var neighbors = List.filled(size, List<Int>())
+fn random_model(edit rng: random.Rng, size: SiteCount, kinds: [Kind], has_gaps: Bool) -> Model {
+  var slots = List.filled(size, List<Int?>())
   for _ in 0..3 * size {
     (from, to) = (rng.below(size), rng.below(size))
-    if from != to { neighbors[from].push(to) }
+    if has_gaps { slots[from].grow_by([0, 0, 1, 2, 31][rng.below(5)], none) }
+    if from != to { slots[from].push(to) }
   }
 
-  Model { neighbors, states: List.filled_by(size, _ => Cell.all[rng.below(3)]), kinds }
+  Model { slots, states: List.filled_by(size, _ => Cell.all[rng.below(3)]), kinds }
+}
+
+fn Model.lattice(self) -> Lattice {
+  if @slots.any(slots => slots.has(none)) { return Lattice.from_slots(@slots) }
+  Lattice.new(@slots.map(slots => slots.filter_map(slot => slot)))
 }
 
 fn pick(moves: [Move], fraction: F64) -> Move {
@@ -142,12 +152,13 @@ test "a run matches the model, event for event" (
   kinds: List<Kind>,
   pauses: [Bool; 30],
   is_fast: Bool,
+  has_gaps: Bool,
 ) {
   speed = if is_fast { 1 << 60 } else { 1 }
   var rng = random.new(seed)
-  var model = random_model(edit rng, size, kinds.first_items(6))
+  var model = random_model(edit rng, size, kinds.first_items(6), has_gaps)
   rules = List.filled_by(model.kinds.size, salt => model.kinds[salt].rule(salt, speed))
-  var simulation = kinetic.start(Lattice.new(model.neighbors), model.states, rules, rng)
+  var simulation = kinetic.start(model.lattice(), model.states, rules, rng)
 
   var books = Books {
     time: 0.0,
