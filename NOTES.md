@@ -14,7 +14,7 @@
 7. A rate function is only asked about a place whose states its rule applies to, and `becomes` only about one whose rate is above 0.
 8. An event refreshes only the sites and pairs that can see it.
 9. A user's program can be released with any states and any source, including one that uses ports.
-10. A direction means the same at every site.
+10. A direction means the same at every site, and the state seen in it is that neighbor's present one.
 11. A seed keeps giving the same events at the same times, from one version to the next.
 
 ## Other rules that a user would notice

@@ -66,7 +66,7 @@ Sites are numbered from 0. Each neighbor has a direction, which is a whole numbe
 
 `rate` is only asked about a place whose states its rule applies to. So a hop's can take it for granted that `from` holds something and `to` is vacant. `on_site` and `on_pair` apply everywhere, and their `becomes` is only asked where the rate is above 0.
 
-A `Site` has its `index`, its `state`, its `neighbors`' states, and `count(state)` to count those. A `Pair` has two Sites, `from` and `to`, the `direction` of `to` from `from`, and the `position` of `to` among the neighbors of `from`. Two sites that list each other make two pairs, one from each end.
+A `Site` has its `index`, its `state`, its `neighbors`' states, and `count(state)` to count those. `neighbor(direction)` is the present state of its neighbor in that direction, or none if it has no such neighbor. A `Pair` has two Sites, `from` and `to`, the `direction` of `to` from `from`, and the `position` of `to` among the neighbors of `from`. Two sites that list each other make two pairs, one from each end.
 
 This hop drives particles to the right, along a grid's first axis:
 
@@ -75,6 +75,8 @@ fn rightward(pair: Pair<Spot>) -> Rate { if pair.direction == 1 { 10 } else { 0 
 
 fn drift() -> Rule<Spot> { Rule.hop("drift", :bare, rightward) }
 ```
+
+To test a rate function on a Site that you build by hand, give it `directions: Directions.of([1, 3])`, with one for each neighbor. If you leave that out, they're the neighbors' positions.
 
 ## Simulations
 

@@ -5,6 +5,7 @@ pub module
 import random
 import ./src/board { Board, has_no_events, has_states, is_outcome, is_possible }
 import ./src/chance
+import ./src/directions
 import ./src/instant { Instant }
 import ./src/lattice
 import ./src/rules
@@ -13,6 +14,7 @@ import ./src/run { Run }
 pub type Lattice = lattice.Lattice
 pub type Axis = lattice.Axis
 pub type BadNeighbor = lattice.BadNeighbor
+pub type Directions = directions.Directions
 
 pub type Rate = rules.Rate
 pub type Rule<S: Owned> = rules.Rule<S>

@@ -4,6 +4,7 @@
 // a rule on pairs.
 
 import ./affected { Affected, sees }
+import ./directions { Directions }
 import ./lattice { Lattice, Link }
 import ./rate_tree { RateTree, Weight }
 import ./rules { Pair, PairAction, Rule, Site, SiteAction }
@@ -50,7 +51,9 @@ fn make_sites<S: Owned + Copy>(lattice: Lattice, states: [S]) -> List<Site<S>> {
 
   List.filled_by(lattice.size, index => {
     links = lattice.links[lattice.first_link[index]..lattice.first_link[index + 1]]
-    Site { index, state: states[index], neighbors: links.map(link => states[link.to]) }
+    neighbors = links.map(link => states[link.to])
+    directions = Directions.of(links.map(link => link.direction))
+    Site { index, state: states[index], neighbors, directions }
   })
 }
 

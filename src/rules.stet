@@ -3,11 +3,23 @@
 // A rule's functions are stored functions, so they can't read anything but the Site or the Pair
 // that they're given. That's how the package knows which rates an event can affect.
 
+import ./directions { Directions }
+
 // How many times an event is expected to happen in one unit of time. At 0, it's impossible.
 pub type Rate = Int where it >= 0
 
 // What a rule sees of a site: its number, its state, and the states of its neighbors, in order.
-pub data Site<S: Owned> { index: Size, state: S, neighbors: List<S> }
+pub data Site<S: Owned> {
+  index: Size,
+  state: S,
+  neighbors: List<S>,
+  directions: Directions = :by_position,
+}
+
+// Returns the state of the neighbor in this direction, or none if the site has no such neighbor.
+pub fn Site.neighbor(self, direction: Int) -> read S? {
+  @neighbors[try @directions.find(direction, @neighbors.size)]
+}
 
 // Returns how many of the site's neighbors are in this state.
 pub fn Site.count<S: Owned + Equal>(self, state: S) -> Size {

@@ -1,6 +1,6 @@
 // Checks that a direction means the same at every site, including beside a wall.
 
-import kinetic { Axis, Candidate, Lattice, Pair, Rate, Rule, Site }
+import kinetic { Axis, Candidate, Directions, Lattice, Pair, Rate, Rule, Site, fixed }
 import random
 
 fn toward(pair: Pair<Int>, direction: Int, rate: Rate) -> Rate {
@@ -130,4 +130,104 @@ test "a particle follows a slot's direction to the edge" {
   var simulation = kinetic.start(line, [0, 0, 1], [back], random.new(1))
   for _ in 0..2 { expect simulation.step() is :fired(_) }
   expect simulation.status() is :frozen(_) and simulation.states() == [1, 0, 0]
+}
+
+// These rates tell a test what a site sees: 1 for no neighbor, and otherwise 2 more than its state.
+fn report(site: Site<Int>, direction: Int) -> Rate { (site.neighbor(direction) else -1) + 2 }
+fn report_from(pair: Pair<Int>, direction: Int) -> Rate { report(pair.from, direction) }
+fn report_to(pair: Pair<Int>, direction: Int) -> Rate { report(pair.to, direction) }
+
+fn reported(event: Candidate) -> Int? {
+  if event.rate == 1 { none } else { event.rate - 2 }
+}
+
+fn same_state(site: Site<Int>) -> Int { site.state }
+
+// Returns what each site sees in this direction.
+fn seen(lattice: Lattice, states: [Int], direction: Int) -> List<Int?> {
+  look = Rule.on_site("look", same_state, report(_, direction))
+  kinetic.start(lattice, states, [look], random.new(1)).candidates().map(reported)
+}
+
+test "a site sees nothing in a direction that it has no neighbor in, whatever the number" {
+  grid = Lattice.grid([:wrapped(1), :wrapped(2)])
+  expect seen(grid, [1, 0], each(2, 3)) == [0, 1]
+  expect seen(grid, [1, 0], each(0, 1, -1, 4, 66, Int.min_value(), Int.max_value())) == [none, none]
+  expect seen(Lattice.new([[2, 1], [], []]), [5, 6, 7], 0) == [7, none, none]
+}
+
+fn if_on_top_of_one(site: Site<Int>) -> Rate { Int(site.neighbor(2) == 1) }
+
+test "a column grows straight up beside a wall" (seed: u32) {
+  grid = Lattice.grid([:walled(2), :walled(3)])
+  grow = Rule.convert("grow", 0, 1, if_on_top_of_one)
+  var simulation = kinetic.start(grid, [1, 0, 0, 0, 0, 0], [grow], random.new(seed))
+  for site in [2, 4] {
+    expect simulation.step() is :fired(event) and event.site == site
+  }
+
+  expect simulation.status() is :frozen(_) and simulation.states() == [1, 0, 1, 0, 1, 0]
+}
+
+test "on any grid, a site sees the one that's a step away" (axes: List<(Length, Bool)>) {
+  shape = axes.first_items(4)
+  grid = grid_of(shape)
+  numbers = List.filled_by(grid.size, site => Int(site))
+  for direction in -1..=2 * shape.size {
+    expect seen(grid, numbers, direction) == numbers.map(site => step_from(shape, site, direction))
+  }
+}
+
+type SiteNumber = Int where 0 <= it < 5
+type Gap = Int where 0 <= it <= 40
+
+test "as states move, sites and both ends of pairs see their neighbors' present ones" (
+  seed: u32,
+  links: List<(SiteNumber, Gap, SiteNumber)>,
+) {
+  var slots = List.filled(5, List<Int?>())
+  for (from, gap, to) in links.first_items(12) {
+    slots[from].grow_by(gap, none)
+    if from != to { slots[from].push(to) }
+  }
+
+  // It looks along each of one site's links, which the other sites may or may not have.
+  for direction, slot in slots[0] {
+    if slot is none { continue }
+
+    rules: List<Rule<Int>> = [
+      Rule.on_site("site", same_state, report(_, direction)),
+      Rule.on_pair("from", traded, report_from(_, direction)),
+      Rule.on_pair("to", traded, report_to(_, direction)),
+    ]
+
+    var simulation =
+      kinetic.start(Lattice.from_slots(slots), [0, 1, 2, 3, 4], rules, random.new(seed))
+    for _ in 0..10 {
+      for event in simulation.candidates() {
+        site = if event.rule == 2 { event.neighbor else panic("it's a pair") } else { event.site }
+        neighbor = if direction < slots[site].size { slots[site][direction] } else { none }
+        expect reported(event) == neighbor.map(other => simulation.state(other))
+      }
+
+      _ = simulation.step()
+    }
+  }
+}
+
+fn traded(pair: Pair<Int>) -> (Int, Int) { (pair.to.state, pair.from.state) }
+
+test "a Site can be built by hand, with or without directions" {
+  site = Site<Int> { index: 0, state: 0, neighbors: [7, 8] }
+  corner = Site { ..site, directions: Directions.of([1, 3]) }
+  expect (report(site, 1), report(corner, 1), report(corner, 2)) == (10, 9, 1)
+}
+
+// A constant can't hold a Frozen, so sharing directions that way would break such a program.
+const ledge = Lattice.from_slots([List<Int?>.filled(70, none) + [some(1)], []])
+const perched = kinetic.start(ledge, [1, 0], [Rule.hop("off", 0, toward(_, 70, 1))], random.new(1))
+
+test "a lattice or a simulation can be a constant" {
+  var simulation = copy perched
+  expect simulation.step() is :fired(_) and simulation.states() == [0, 1]
 }
