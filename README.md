@@ -103,6 +103,8 @@ An event's cost grows with the number of rules and of links near it, and with th
 These hold for any lattice and any rate functions, in calls that don't panic. The code is generic, and the proofs are checked with Int and a few other types of state. Those about pauses and `snapshots_at` are for a source that uses no ports, such as a `random.Rng`.
 
 - A simulation starts at time 0 with just the lattice, states and rules that you gave, and keeps that lattice and those rules. `state`, `states` and `Site.count` go by the same states that the rules see.
+- From `Lattice.new` or `Lattice.from_slots`, each site has just the neighbors that you gave, in order, and each one's direction is its position or the number of its slot. A lattice is refused exactly when it has a bad neighbor.
+- A pair has its neighbor's direction and position. `Site.neighbor` is the present state of the neighbor in that direction, and is none exactly when there's no such neighbor. Which neighbor a grid puts in each direction is only tested.
 - The listed events are just those that the rules allow on the present states, with the rates that they give, and the total rate is their sum.
 - An event fires only if its sites are in the states that its rule needs and its rate is above 0. It gives them the states that the rule says, and changes no other site. A hop or a swap only trades two states, and moves each one whole, including anything that `==` doesn't compare.
 - Events are picked by lottery, and each holds exactly as many tickets as its rate. Drawing the ticket is only tested.
@@ -119,7 +121,7 @@ These hold for any lattice and any rate functions, in calls that don't panic. Th
 - Drawing the ticket and the wait from your random numbers, the clock's arithmetic, time in states, which states are listed, and the order of `candidates`. Runs are compared, event for event, with a slow model that rescans the lattice. They include pauses, and rates up to 2^62. Others are compared with exact results for a lattice gas, an exclusion process and the voter model.
 - That a step looks up each affected rate just once, and costs far less than a scan. The lookups are counted on a running simulation, and a script times a million sites.
 - That `becomes` is only asked where the rate is above 0.
-- `Lattice.grid` and `fixed`.
+- `Lattice.grid` and `fixed`. The neighbors and directions of drawn grids are compared with their sites' coordinates.
 - That another project can add the package, and prove and run it with its own states and sources, including ones that use ports.
 
 A negative rate, or a site number that's out of range, is caught at run time, and panics.

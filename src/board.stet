@@ -4,7 +4,6 @@
 // a rule on pairs.
 
 import ./affected { Affected, sees }
-import ./directions { Directions }
 import ./lattice { Lattice, Link }
 import ./rate_tree { RateTree, Weight }
 import ./rules { Pair, PairAction, Rule, Site, SiteAction }
@@ -52,8 +51,7 @@ fn make_sites<S: Owned + Copy>(lattice: Lattice, states: [S]) -> List<Site<S>> {
   List.filled_by(lattice.size, index => {
     links = lattice.links[lattice.first_link[index]..lattice.first_link[index + 1]]
     neighbors = links.map(link => states[link.to])
-    directions = Directions.of(links.map(link => link.direction))
-    Site { index, state: states[index], neighbors, directions }
+    Site { index, state: states[index], neighbors, directions: lattice.directions(index) }
   })
 }
 
@@ -237,6 +235,7 @@ fn set_state<S: Owned + Copy>(
       site.index == other
         and identical(site.state, before[other].state)
         and site.neighbors.size == before[other].neighbors.size
+        and identical(site.directions, before[other].directions)
         and (sees(lattice, other, index) or identical(site, before[other]))
     }
 
@@ -325,6 +324,22 @@ fn refresh_links<S: Owned + Equal>(
   }
 }
 
+// In any direction, a site sees the present state of the neighbor that its link leads to, and
+// nothing if it has no link that way.
+pub proof fn sees_by_direction(board: Board<Int>, site: Size, direction: Int) {
+  require site < board.sites.size
+
+  spec seen = board.sites[site].neighbor(direction)
+  claim every link in board.lattice.links {
+    if link.from == site and link.direction == direction {
+      seen is some(state) and identical(state, board.sites[link.to].state)
+    }
+  }
+
+  claim seen is none
+    or any link in board.lattice.links { link.from == site and link.direction == direction }
+}
+
 // The claims above are written in terms of these definitions.
 
 // These are the board's states, in the order of its sites.
@@ -333,12 +348,13 @@ pub spec fn has_states<S: Owned + Copy + Equal>(board: Board<S>, states: [S]) ->
     and every index, state in states { identical(board.sites[index].state, state) }
 }
 
-// Each site has its own number, and the present state of each of its neighbors.
+// Each site has its own number, and the direction and present state of each of its neighbors.
 spec fn are_in_step<S: Owned>(sites: [Site<S>], lattice: Lattice) -> Bool {
   sites.size == lattice.size
     and (every index, site in sites {
       site.index == index
         and site.neighbors.size == lattice.first_link[index + 1] - lattice.first_link[index]
+        and lattice.has_directions(index, site.directions)
     })
     and every id, link in lattice.links {
       identical(sites[link.from].neighbors[lattice.position_of(id)], sites[link.to].state)

@@ -1,5 +1,7 @@
 // Sites, and which of them are neighbors. A lattice holds no states, and never changes.
 
+import ./directions { Directions }
+
 // Leads from a site to its neighbor in this direction.
 pub data Link { from: Size, to: Size, direction: Size }
 
@@ -29,6 +31,9 @@ pub type Lattice {
   claim every site, ids in @links_into {
     every id in ids { id < @links.size and @links[id].to == site }
   }
+
+  // A site's links are in order of their directions, and no two share one.
+  claim are_by_direction(@links)
 
 // A neighbor that's out of range, or is the site itself, which a swap couldn't trade with.
 pub data BadNeighbor { site: Int, neighbor: Int }
@@ -64,11 +69,24 @@ pub fn Lattice.new(neighbors: [List<Int>]) -> Lattice fails BadNeighbor {
 // Makes a lattice of a shape that has edges, from each site's slots. A slot's number is its
 // direction, and it's none if the site has no neighbor that way.
 pub fn Lattice.from_slots(slots: [List<Int?>]) -> Lattice fails BadNeighbor {
+  claim succeeds == every site, list in slots { are_allowed(site, list, slots.size) }
+  claim if succeeds {
+    result.size == slots.size
+      and every site, list in slots { has_slots(result.links, result.first_link, site, list) }
+  }
+
   Lattice.build(slots.size, site => slots[site])
 }
 
 // Asks for one site's slots at a time, so that a large grid's needn't all be held at once.
 fn Lattice.build(size: Size, slots_of: pure fn(Size) -> List<Int?>) -> Lattice fails BadNeighbor {
+  claim succeeds == every site in 0..size { are_allowed(site, slots_of(site), size) }
+  claim if succeeds {
+    result.size == size and every site in 0..size {
+      has_slots(result.links, result.first_link, site, slots_of(site))
+    }
+  }
+
   var links = List<Link>(), first_link: List<Size> = [0]
   for from in 0..size {
     invariant first_link.size == from + 1 and first_link[from] == links.size
@@ -80,6 +98,11 @@ fn Lattice.build(size: Size, slots_of: pure fn(Size) -> List<Int?>) -> Lattice f
         and first_link[link.from] <= id < first_link[link.from + 1]
     }
 
+    invariant are_by_direction(links)
+    invariant every site in 0..from {
+      are_allowed(site, slots_of(site), size) and has_slots(links, first_link, site, slots_of(site))
+    }
+
     links.append(links_from(from, slots_of(from), size))
     first_link.push(links.size)
   }
@@ -88,8 +111,15 @@ fn Lattice.build(size: Size, slots_of: pure fn(Size) -> List<Int?>) -> Lattice f
 }
 
 fn links_from(from: Size, slots: [Int?], site_count: Size) -> List<Link> fails BadNeighbor {
+  claim succeeds == are_allowed(from, slots, site_count)
+  claim if succeeds {
+    are_links_of(result, from, slots) and are_by_direction(result)
+  }
+
   var links = List<Link>()
   for direction, slot in slots {
+    invariant are_links_of(links, from, slots[..direction]) and are_by_direction(links)
+
     to = slot else continue
     if to < 0 or to >= site_count or to == from { fail BadNeighbor { site: from, neighbor: to } }
     links.push(Link { from, to, direction })
@@ -119,6 +149,21 @@ pub fn Lattice.neighbors(self, site: Int) -> List<Int> {
   @links[@first_link[site]..@first_link[site + 1]].map(link => link.to)
 }
 
+// Returns the direction of each of a site's neighbors.
+internal fn Lattice.directions(self, site: Size) -> Directions {
+  proved require site < @size
+
+  claim @has_directions(site, result)
+
+  Directions.of(@links[@first_link[site]..@first_link[site + 1]].map(link => link.direction))
+}
+
+// These find each of the site's links by its direction, and nothing in any other direction.
+internal spec fn Lattice.has_directions(self, site: Int, directions: Directions) -> Bool {
+  0 <= site < @size
+    and directions.are(@links[@first_link[site]..@first_link[site + 1]].map(link => link.direction))
+}
+
 // Returns where a link's neighbor comes in its site's list of them.
 internal fn Lattice.position_of(self, id: Size) -> Size { id - @first_link[@links[id].from] }
 
@@ -129,6 +174,36 @@ spec fn lists(links: [Link], first_link: [Size], site: Int, neighbors: [Int]) ->
     and every id in first_link[site]..first_link[site + 1] {
       links[id].from == site and links[id].to == neighbors[id - first_link[site]]
     }
+}
+
+// Each slot is empty, or holds another site.
+spec fn are_allowed(site: Int, slots: [Int?], site_count: Int) -> Bool {
+  every slot in slots {
+    if slot is some(to) { 0 <= to < site_count and to != site }
+  }
+}
+
+// Whether a site's links are those of these slots.
+spec fn has_slots(links: [Link], first_link: [Size], site: Int, slots: [Int?]) -> Bool {
+  0 <= site < first_link.size - 1
+    and first_link[site] <= first_link[site + 1] <= links.size
+    and are_links_of(links[first_link[site]..first_link[site + 1]], site, slots)
+}
+
+// There's a link for each slot that isn't empty, and its direction is the slot's number.
+spec fn are_links_of(links: [Link], site: Int, slots: [Int?]) -> Bool {
+  links.size == slots.count(slot => slot is not none) and every position, link in links {
+    link.from == site
+      and link.direction < slots.size
+      and slots[link.direction] == some(link.to)
+      and position == slots[..link.direction].count(slot => slot is not none)
+  }
+}
+
+spec fn are_by_direction(links: [Link]) -> Bool {
+  every id in 1..links.size {
+    if links[id - 1].from == links[id].from { links[id - 1].direction < links[id].direction }
+  }
 }
 
 // One dimension of a grid, with its length. A wrapped one joins its last site to its first.
