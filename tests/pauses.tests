@@ -1,0 +1,80 @@
+// Checks that pauses and snapshots don't change a run whose numbers come from a port. A copy of
+// such a source shares its numbers, so even one that's taken from a copy is missed by the run.
+
+import kinetic { Lattice, Rule, Simulation, Snapshot, Source, fixed }
+import random
+
+port Dice {
+  roll() -> u64
+}
+
+data Shaker { rng: random.Rng }
+
+Shaker is Dice {
+  fn roll(edit self) -> u64 { @rng.next() }
+}
+
+data Rolls {}
+
+Rolls is Source {
+  fn next_bits(edit self) -> u64 { Dice.roll() }
+}
+
+fn on_a_ring(rules: [Rule<Int>]) -> Simulation<Int, Int, Rolls> {
+  kinetic.start(Lattice.grid([:wrapped(8)]), [1, 1, 1, 0, 0, 0, 0, 0], rules, Rolls {})
+}
+
+test "a run from a port ends the same way, with or without stops"
+    with Dice = Shaker { rng: random.new(1) } {
+  var simulation = on_a_ring([Rule.hop("hop", 0, fixed(_, 10))])
+  stops = [1.0, 2.0, 3.0, 4.0, 5.0]
+  match each("straight", "pauses", "snapshots") {
+    "straight" => simulation.run_until(5.0)
+    "pauses" => for time in stops { simulation.run_until(time) }
+    else => _ = simulation.snapshots_at(stops)
+  }
+
+  expect simulation.states() == [0, 1, 0, 0, 0, 0, 1, 1] and simulation.event_count() == 225
+}
+
+type Call = pause(u8) | snapshots(u8, u8) | look | step
+
+// Hops go on until the particles have all left, which takes until about time 2.
+fn leaking() -> List<Rule<Int>> {
+  [Rule.hop("hop", 0, fixed(_, 3)), Rule.convert("leave", 1, 0, fixed(_, 1))]
+}
+
+fn later(time: F64, ticks: u8) -> F64 { time + F64(ticks) / 500.0 }
+
+// Makes these calls, and then runs on until the lattice has long been frozen. Returns how the run
+// ended, and the next number that the port would give.
+fn ending(seed: u32, calls: [Call]) -> (Snapshot<Int, Int>, u64) {
+  with Dice = Shaker { rng: random.new(seed) } {
+    var simulation = on_a_ring(leaking())
+    for call in calls {
+      now = simulation.time
+      match call {
+        :pause(ticks) => simulation.run_until(later(now, ticks))
+        :snapshots(first, second) => {
+          _ = simulation.snapshots_at([later(now, first), later(later(now, first), second)])
+        }
+        :look => {
+          _ = (simulation.snapshot(), simulation.next_event_time(), simulation.state(0))
+          _ = (simulation.candidates(), simulation.total_rate(), simulation.event_count())
+        }
+        :step => _ = simulation.step()
+      }
+    }
+
+    while simulation.step() is :fired(_) {}
+    simulation.run_until(1e9)
+    (simulation.snapshot(), Dice.roll())
+  }
+}
+
+test "whatever is done on the way, a run takes the same numbers from a port as plain steps" (
+  seed: u32,
+  calls: List<Call>,
+) {
+  expect ending(seed, calls) == ending(seed, [])
+}
