@@ -8,7 +8,7 @@
 1. The list of possible events, and its total rate, are what a fresh scan of the lattice would find.
 2. An event fires only when its conditions hold, and changes only its own sites. A hop or a swap moves the sites' own states, and never equal ones in their place.
 3. Each possible event is picked in proportion to its rate, and the wait for it is exponential in the total rate.
-4. Taking snapshots, or pausing, never changes the run.
+4. Taking snapshots, or pausing, never changes the run, whatever its source.
 5. A lattice is reported as frozen exactly when no event is possible.
 6. The books balance: each event is tallied once, and each site's time goes to the state that it was in.
 7. A rate function is only asked about a place whose states its rule applies to, and `becomes` only about one whose rate is above 0.

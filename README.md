@@ -119,6 +119,7 @@ These hold for any lattice and any rate functions, in calls that don't panic. Th
 ## What's only tested
 
 - Drawing the ticket and the wait from your random numbers, the clock's arithmetic, time in states, which states are listed, and the order of `candidates`. Runs are compared, event for event, with a slow model that rescans the lattice. They include pauses, and rates up to 2^62. Others are compared with exact results for a lattice gas, an exclusion process and the voter model.
+- That pauses and snapshots don't change a run whose source uses a port. Drawn mixes of pauses, snapshots and other calls have to end as plain steps do, and take just as many numbers from the port.
 - That a step looks up each affected rate just once, and costs far less than a scan. The lookups are counted on a running simulation, and a script times a million sites.
 - That `becomes` is only asked where the rate is above 0.
 - `Lattice.grid` and `fixed`. The neighbors and directions of drawn grids are compared with their sites' coordinates.
