@@ -1,8 +1,7 @@
 # Notes
 
 ## Open questions about the spec
-- **How far do "surroundings" reach?** We took them to be a site's listed neighbors, and for an event on two sites, the neighbors of both. A rate can see nothing else. To look further, list more neighbors.
-- **Is "time spent in each state" for each site, or for the lattice?** We add it up over all sites, so two sites that each hold a state for 3 units of time count as 6.
+None.
 
 ## Rules that must always hold
 1. The list of possible events, and its total rate, are what a fresh scan of the lattice would find.
@@ -18,9 +17,11 @@
 11. A seed keeps giving the same events at the same times, from one version to the next.
 
 ## Other rules that a user would notice
+- A rule's surroundings are a site's listed neighbors, and for an event on two sites, the neighbors of both. A rate can see nothing else. To look further, list more neighbors.
+- Time in states is added up over the sites, so two sites that each hold a state for 3 units of time count as 6.
 - An event with a rate above 0 fires and is tallied even if it leaves the states as they were, so it also keeps a lattice from freezing.
 - Starting takes one number from the source, for the first wait, unless the lattice is frozen already. Each event then takes two to pick it, and one for the next wait, unless it freezes the lattice. Changing that changes every seeded run.
 - Rules that share a name share a tally, and a rule that has never fired has a tally of 0.
 - On a frozen lattice, `step` leaves the clock alone. `run_until` still moves it, and time in states keeps adding up. A total that's too large for a float is infinite.
 - A time that's in the past, or isn't finite, is refused before anything runs.
-- A wrapped axis of length 1 gives no neighbors, and one of length 2 gives the same neighbor twice.
+- A wrapped axis of length 1 gives no neighbors, and one of length 2 gives the same neighbor twice, once in each of its directions.
