@@ -96,7 +96,7 @@ To test a rate function on a Site that you build by hand, give it `directions: D
 
 The source is a `random.Rng`, or a type of yours that `is kinetic.Source`. All 64 bits from its `next_bits` have to be random, so join two numbers from a 32-bit generator. It may take them from a port, such as `Random`, but copies of a simulation then share them.
 
-An event's cost grows with the number of rules and of links near it, and with the logarithm of the lattice's size. For one swap rule on a square grid, bench/main.stet measured about 1 microsecond an event with 4,000 sites, and 5 with a million, which took about 300 MB. `count` reads every neighbor, so a rule on pairs that calls it is slow near a hub: about 1 ms an event with 5,000 neighbors, and 100 ms with 50,000.
+An event's cost grows with the number of rules and of links near it, and with the logarithm of the lattice's size. For one swap rule on a square grid, bench/main.stet measured about 1 microsecond an event with 4,000 sites, and 5 with a million, which took about 340 MB. `count` reads every neighbor, so a rule on pairs that calls it is slow near a hub: about 1 ms an event with 5,000 neighbors, and 100 ms with 50,000.
 
 ## What's proved
 

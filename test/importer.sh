@@ -55,6 +55,7 @@ Tracer is Equal {
 
 fn by_site<S: Owned>(pair: Pair<S>, rates: List<Rate>) -> Rate { rates[pair.from.index] }
 fn by_count<S: Owned + Equal>(site: Site<S>, state: S) -> Rate { 1000 * site.count(state) }
+fn ahead<S: Owned>(pair: Pair<S>) -> Rate { 1000 * Int(pair.from.neighbor(pair.direction) is not none) }
 fn never_happens<Place>(_place: Place) -> Rate { 0 }
 fn same_state<S: Owned + Copy>(site: Site<S>) -> S { site.state }
 fn same_states<S: Owned + Copy>(pair: Pair<S>) -> (S, S) { (pair.from.state, pair.to.state) }
@@ -65,6 +66,7 @@ fn cross<S: Owned + Copy + Equal, R: Owned + Copy + Source>(full: S, empty: S, t
   rates: List<Rate> = [1000, 1000]
   rules: List<Rule<S>> = [
     Rule.hop("move", empty, by_site(_, rates)),
+    Rule.hop("move", empty, ahead),
     Rule.swap("move", full, empty, fixed(_, 1000)),
     Rule.react("move", (full, empty), (empty, full), fixed(_, 1000)),
     Rule.convert("never", full, empty, by_count(_, full)),
@@ -72,7 +74,7 @@ fn cross<S: Owned + Copy + Equal, R: Owned + Copy + Source>(full: S, empty: S, t
     Rule.on_pair("never", same_states, never_happens),
   ]
 
-  line = Lattice.new([[1], []])
+  line = Lattice.from_slots([[none, 1], []])
   var simulation = kinetic.start_grouped(line, [full, empty], rules, source, is_same(_, full))
   simulation.run_until(0.0)
   var stepped = copy simulation

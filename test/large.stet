@@ -1,6 +1,7 @@
 // Runs a million sites, and a hub with 50,000 neighbors, in a built program. After each run, the
 // list of events has to match that of a new simulation, which scans the states afresh. On
-// the grid, an event also has to cost far less than such a scan.
+// the grid, an event also has to cost far less than such a scan. Both are run again with a rule
+// that goes by directions, and with walls or empty slots.
 
 import kinetic { Lattice, Pair, Rate, Rule, fixed }
 import random
@@ -8,6 +9,12 @@ import random
 type Spot = bare | atom
 
 fn hop_rate(pair: Pair<Spot>) -> Rate { 1 << (10 * (4 - pair.from.count(:atom))) }
+
+// An atom hops more readily if no atom lies just beyond, in the same direction.
+fn glide_rate(pair: Pair<Spot>) -> Rate {
+  if pair.from.neighbor(pair.direction) != Spot.bare { panic("it doesn't see where it's going") }
+  1 + Int(pair.to.neighbor(pair.direction) != Spot.atom)
+}
 
 // Panics as soon as the run falls well behind `per_scan` events in the time that starting took, so
 // the limit follows the machine's speed.
@@ -46,5 +53,16 @@ fn main() {
   // Every link touches the hub, so any event refreshes them all.
   if not stays_fresh(Lattice.new(spokes), [land, hop], 200, per_scan: 1) {
     panic("the hub's events or times are wrong")
+  }
+
+  glide = Rule.hop("glide", Spot.bare, glide_rate)
+  box = Lattice.grid([:walled(1000), :walled(1000)])
+  if not stays_fresh(box, [glide], 100_000, per_scan: 2000) {
+    panic("the box's events or times are wrong")
+  }
+
+  slots = spokes.map(neighbors => neighbors.flat_map(to => [none, some(to)].list()))
+  if not stays_fresh(Lattice.from_slots(slots), [glide], 200, per_scan: 1) {
+    panic("the events or times of the hub with empty slots are wrong")
   }
 }
