@@ -66,7 +66,6 @@ proof fn top_bit_comes_last(bits: u64, top: Bit, other: Bit) {
     == if other == top { some(bits.count_ones()) } else { find_bit(bits, other) }
 
   spec below = (u64(1) << other) - 1
-  prove (after >> other & 1) == if other == top { 1 } else { bits >> other & 1 } by bits
   prove other > top or (after & below) == (bits & below) by bits
   prove other < top or ((bits & below) == bits and (bits >> other & 1) == 0) by bits
 }
