@@ -118,6 +118,7 @@ fn links_from(from: Size, slots: [Int?], site_count: Size) -> List<Link> fails B
 
   var links = List<Link>()
   for direction, slot in slots {
+    // Each filled slot so far has made one link, and an empty one has taken no position.
     invariant are_links_of(links, from, slots[..direction]) and are_by_direction(links)
 
     to = slot else continue
