@@ -1,27 +1,32 @@
 # Notes
 
 ## Open questions about the spec
-None.
+- A change can start a wait that's too short to move the clock, such as 1e-18 at time 1. Is that event due at the change's own time? A schedule takes it that it isn't: it runs to each time once, so no event comes between the changes and snapshots that share it. But `run_until` goes by the rounded time, as it always has, so calling it again with that time fires the event.
 
 ## Rules that must always hold
 1. The list of possible events, and its total rate, are what a fresh scan of the lattice would find.
 2. An event fires only when its conditions hold, and changes only its own sites. A hop or a swap moves the sites' own states, and never equal ones in their place.
 3. Each possible event is picked in proportion to its rate, and the wait for it is exponential in the total rate.
-4. Taking snapshots, or pausing, never changes the run, whatever its source.
+4. Taking snapshots, or pausing, never changes the run, whatever its source, and with or without changes.
 5. A lattice is reported as frozen exactly when no event is possible.
-6. The books balance: each event is tallied once, and each site's time goes to the state that it was in.
+6. The books balance: each event is tallied once, a change is never counted or tallied, and each site's time goes to the state that it was in.
 7. A rate function is only asked about a place whose states its rule applies to, and `becomes` only about one whose rate is above 0.
-8. An event refreshes only the sites and pairs that can see it.
+8. An event, or setting states, refreshes only the sites and pairs that can see it. Replacing one rule looks up no other rule's rates.
 9. A user's program can be released with any states and any source, including one that uses ports.
 10. A direction means the same at every site, and the state seen in it is that neighbor's present one.
 11. A seed keeps giving the same events at the same times, from one version to the next.
+12. A change never alters the past, and from its moment on, the possible events, their odds and the wait go by the new conditions alone.
+13. A change to the same rules or states leaves every event and its time as it would have been.
+14. A change or a schedule that's refused changes nothing, and a schedule that isn't does just what the same calls by hand would.
 
 ## Other rules that a user would notice
 - A rule's surroundings are a site's listed neighbors, and for an event on two sites, the neighbors of both. A rate can see nothing else. To look further, list more neighbors.
 - Time in states is added up over the sites, so two sites that each hold a state for 3 units of time count as 6.
 - An event with a rate above 0 fires and is tallied even if it leaves the states as they were, so it also keeps a lattice from freezing.
-- Starting takes one number from the source, for the first wait, unless the lattice is frozen already. Each event then takes two to pick it, and one for the next wait, unless it freezes the lattice. Changing that changes every seeded run.
-- Rules that share a name share a tally, and a rule that has never fired has a tally of 0.
+- Starting takes one number from the source, for the first wait, unless the lattice is frozen already. Each event then takes two to pick it, and one for the next wait, unless it freezes the lattice. A change takes one only if it leaves a different total rate that's above 0. Altering any of that alters every seeded run.
+- Rules that share a name share a tally, and a rule that has never fired has a tally of 0, even if it was replaced at once.
 - On a frozen lattice, `step` leaves the clock alone. `run_until` still moves it, and time in states keeps adding up. A total that's too large for a float is infinite.
 - A time that's in the past, or isn't finite, is refused before anything runs.
 - A wrapped axis of length 1 gives no neighbors, and one of length 2 gives the same neighbor twice, once in each of its directions.
+- If a list of states has several bad sites, the error names the first.
+- A schedule's faults are looked for in this order: the changes' times, the snapshots' times, and then each change in turn. A bad time gives the same error as in `snapshots_at`. A bad change is named by its position, counting from 0.
