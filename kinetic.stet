@@ -40,18 +40,26 @@ pub type Simulation<S: Owned + Copy + Equal, G: Owned + Copy + Key, R: Owned + C
   claim every method {
     if (old self).is_on_course() { @is_on_course() }
   }
-  claim every method { identical(@origin, old @origin) }
 
-  // It keeps the lattice, the rules and the groups that it started with.
-  claim every method { @run.has_setup_of(old @run) }
+  // Only a change sets a new course, from a new origin, or replaces a rule.
+  claim every method except [replace_rules] {
+    identical(@origin, old @origin) and @run.has_setup_of(old @run)
+  }
 
-// An event that has fired. `rule` is a position in the list of rules, and `neighbor` is the second
-// site of a rule on pairs.
+  // It keeps the lattice and the groups that it started with.
+  claim every method {
+    identical(@run.board.lattice, old @run.board.lattice)
+      and identical(@run.grouping, old @run.grouping)
+  }
+
+// An event that has fired. `rule` is a position in the list of rules that was then in force, and
+// `neighbor` is the second site of a rule on pairs.
 pub data Event { time: F64, rule: Size, site: Size, neighbor: Size? }
 
 pub type Step = fired(Event) | frozen
 
-// A frozen lattice has no possible events, and has had none since the time of its last one.
+// A frozen lattice has no possible events, and has had none since the event or change that froze
+// it.
 pub type Status = running | frozen(since: F64)
 
 // The lattice at one moment, and what had happened up to then.
@@ -227,6 +235,17 @@ pub fn Simulation.snapshots_at(edit self, times: [F64]) -> List<Snapshot<S, G>> 
   snapshots
 }
 
+// Replaces all the rules, at the clock's present time.
+pub fn Simulation.replace_rules(edit self, take rules: List<Rule<S>>) {
+  @run.replace_rules(rules, @now())
+  @origin = proof_only(@run)
+}
+
+// At an event, @time is rounded, and may be slightly before the event's own instant.
+fn Simulation.now(self) -> Instant {
+  if @time > @run.latest.time { Instant.at(@time) } else { @run.latest }
+}
+
 pub fn Simulation.snapshot(self) -> Snapshot<S, G> {
   claim is_snapshot_of(result, self)
 
@@ -286,28 +305,16 @@ pub fn Simulation.total_rate(self) -> i128 {
 pub fn Simulation.event_count(self) -> Size { @run.event_count }
 
 // Returns how many events have fired, by the names of their rules. Rules that share a name share a
-// tally.
+// tally, which outlasts them. The names are in the order that they first appeared.
 pub fn Simulation.tallies(self) -> Map<Text, Int> {
   claim every name: Text {
-    result.has(name) == @run.board.rules.any(rule => rule.name == name)
-      and (result.get(name) else 0) == @run.tally(name, @run.fired.size)
+    result.has(name) == @run.has_tally(name) and (result.get(name) else 0) == @run.tally(name)
   }
 
   // No event is left out, or counted twice.
   claim result.values().sum() == @event_count()
 
-  var tallies = Map<Text, Int>()
-  for at, rule in @run.board.rules {
-    invariant tallies.values().sum() == @run.fired[..at].sum()
-    invariant every name: Text {
-      tallies.has(name) == @run.board.rules[..at].any(done => done.name == name)
-        and (tallies.get(name) else 0) == @run.tally(name, at)
-    }
-
-    tallies.get_or_insert(rule.name, 0) += @run.fired[at]
-  }
-
-  tallies
+  @run.tallies()
 }
 
 // Returns how many sites are now in each state that any site has ever been in.
@@ -321,10 +328,7 @@ pub fn Simulation.populations(self) -> Map<G, Int> {
 }
 
 // Returns the time spent so far in each state that any site has been in, added up over the sites.
-pub fn Simulation.time_in_states(self) -> Map<G, F64> {
-  // At an event, @time is rounded, and may be slightly before the event's own instant.
-  @run.occupancy.times(if @time > @run.latest.time { Instant.at(@time) } else { @run.latest })
-}
+pub fn Simulation.time_in_states(self) -> Map<G, F64> { @run.occupancy.times(@now()) }
 
 // The claims above are written in terms of these definitions.
 
@@ -336,13 +340,14 @@ spec fn Simulation.is_start_of(self, lattice: Lattice, states: [S], rules: [Rule
     and @time == 0.0
     and @run.latest.time == 0.0
     and @run.event_count == 0
+    and @run.carried.is_empty()
     and identical(@origin, @run)
     and @is_on_course()
 }
 
-// The run is just where plain steps from its start would have put it.
+// The run is just where plain steps would have put it, from its start or its latest change.
 spec fn Simulation.is_on_course(self) -> Bool {
-  identical(some(@run), @origin.after_steps(@run.event_count))
+  identical(some(@run), @origin.after_steps(@run.event_count - @origin.event_count))
 }
 
 // The event was possible on this board, and leaves these sites.
@@ -378,7 +383,9 @@ spec fn are_due<S: Owned + Copy + Equal, G: Owned + Copy + Key, R: Owned + Copy 
   time: F64,
 ) -> Bool {
   first <= end and every count in first..end {
-    origin.after_steps(count) is some(run) and run.next is some(next) and next.time <= time
+    origin.after_steps(count - origin.event_count) is some(run)
+      and run.next is some(next)
+      and next.time <= time
   }
 }
 

@@ -32,13 +32,7 @@ pub fn Board.new(take lattice: Lattice, states: [S], take rules: List<Rule<S>>) 
   claim has_states(result, states)
 
   sites = make_sites(lattice, states)
-  var trees = List<RateTree>()
-  for at, rule in rules {
-    invariant trees.size == at
-
-    trees.push(RateTree.new(scan(rule, lattice, sites)))
-  }
-
+  trees = make_trees(rules, lattice, sites)
   Board { affected: Affected.new(lattice.size), lattice, rules, sites, trees }
 }
 
@@ -53,6 +47,23 @@ fn make_sites<S: Owned + Copy>(lattice: Lattice, states: [S]) -> List<Site<S>> {
     neighbors = links.map(link => states[link.to])
     Site { index, state: states[index], neighbors, directions: lattice.directions(index) }
   })
+}
+
+fn make_trees<S: Owned + Copy + Equal>(
+  rules: [Rule<S>],
+  lattice: Lattice,
+  sites: [Site<S>],
+) -> List<RateTree> {
+  proved require sites.size == lattice.size
+
+  var trees = List<RateTree>()
+  for at, rule in rules {
+    invariant trees.size == at
+
+    trees.push(RateTree.new(scan(rule, lattice, sites)))
+  }
+
+  trees
 }
 
 fn scan<S: Owned + Copy + Equal>(
@@ -203,6 +214,12 @@ pub fn Board.fire(edit self, ticket: Weight) -> Candidate {
 
   refresh(edit @trees, edit @affected, @rules, @lattice, @sites, proof_only(before))
   fired
+}
+
+pub fn Board.replace_rules(edit self, take rules: List<Rule<S>>) {
+  @trees.clear()  // The trees are large, so the old ones go before the new ones are made.
+  @trees = make_trees(rules, @lattice, @sites)
+  @rules = rules
 }
 
 fn set_state<S: Owned + Copy>(

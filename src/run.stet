@@ -1,25 +1,30 @@
-// A run as it stood just after its latest event. Only an event changes it, so nothing that happens
-// between events, such as a snapshot, can alter its course.
+// A run as it stood just after its latest event or change. Nothing else edits it, so what happens
+// in between, such as a snapshot, can't alter its course.
 
 import ./board { Board, Candidate, is_outcome, is_possible }
 import ./chance { Source, draw_ticket, draw_wait }
 import ./instant { Instant }
 import ./occupancy { Occupancy }
+import ./rate_tree { Weight }
+import ./rules { Rule }
 
 // The wait for the next event is drawn in advance, so that a pause doesn't use up a random number.
-// `next` is when that wait ends, and `fired` counts the events of each rule.
+// That wait lasts until `next`. It began at `latest`, which is the latest event or change of the
+// total rate. `fired` counts the events of each rule since any rule was last replaced, and
+// `carried` has the tallies from before then.
 pub type Run<S: Owned + Copy + Equal, G: Owned + Copy + Key, R: Owned + Copy + Source> {
   pub readonly board: Board<S>,
   pub readonly latest: Instant,
   pub readonly next: Instant?,
   pub readonly fired: List<Size>,
+  pub readonly carried: Map<Text, Int>,
   pub readonly event_count: Size,
   pub readonly occupancy: Occupancy<G>,
   pub readonly grouping: Grouping<S, G>,
   source: R,
 }
   claim (@next is none) == (@board.trees.sum(tree => tree.total) == 0)
-  claim @fired.size == @board.rules.size and @event_count == @fired.sum()
+  claim @fired.size == @board.rules.size and @event_count == @carried.values().sum() + @fired.sum()
   claim @occupancy.site_count() == @board.sites.size
   claim every index, site in @board.sites {
     @occupancy.has_site_in(index, @grouping.of(site.state))
@@ -32,7 +37,7 @@ pub fn Grouping.of(self, state: S) -> G { @group_of(state) }
 
 pub fn Run.new(take board: Board<S>, take group_of: fn(S) -> G, take source: R) -> Run<S, G, R> {
   claim identical(result.board, old board) and result.event_count == 0
-  claim result.latest.time == 0.0
+  claim result.latest.time == 0.0 and result.carried.is_empty()
 
   var numbers = source
   latest = Instant.at(0.0)
@@ -40,7 +45,8 @@ pub fn Run.new(take board: Board<S>, take group_of: fn(S) -> G, take source: R) 
   fired = List.filled(board.rules.size, Size(0))
   grouping = Grouping { group_of }
   occupancy = Occupancy.new(board.sites.map(site => grouping.of(site.state)))
-  Run { board, latest, next, fired, event_count: 0, occupancy, grouping, source: numbers }
+  carried = Map<Text, Int>()
+  Run { board, latest, next, fired, carried, event_count: 0, occupancy, grouping, source: numbers }
 }
 
 // Fires the next event. The run mustn't be frozen.
@@ -63,6 +69,36 @@ pub fn Run.step(edit self) -> Candidate {
   event
 }
 
+pub fn Run.replace_rules(edit self, take rules: List<Rule<S>>, now: Instant) {
+  total = @board.total_rate()
+  add_tallies(edit @carried, @board.rules, @fired)
+  @fired = List.filled(rules.size, Size(0))
+  @board.replace_rules(rules)
+  reschedule(edit @latest, edit @next, edit @source, @board, total, now)
+}
+
+pub fn Run.tallies(self) -> Map<Text, Int> {
+  var tallies = @carried
+  add_tallies(edit tallies, @board.rules, @fired)
+  tallies
+}
+
+// Adds each rule's events to the tally for its name. A new name is listed after the others.
+fn add_tallies<S: Owned>(edit tallies: Map<Text, Int>, rules: [Rule<S>], fired: [Size]) {
+  proved require fired.size == rules.size
+
+  for at, rule in rules {
+    invariant tallies.values().sum() == (old tallies).values().sum() + fired[..at].sum()
+    invariant every name: Text {
+      tallies.has(name) == ((old tallies).has(name) or rules[..at].any(done => done.name == name))
+        and (tallies.get(name) else 0)
+          == ((old tallies).get(name) else 0) + fired_as(name, rules, fired, at)
+    }
+
+    tallies.get_or_insert(rule.name, 0) += fired[at]
+  }
+}
+
 pub fn Run.has_event_by(self, time: F64) -> Bool { @next is some(next) and next.time <= time }
 
 fn schedule<S: Owned + Copy + Equal>(
@@ -74,18 +110,45 @@ fn schedule<S: Owned + Copy + Equal>(
   if total == 0 { none } else { now.after(draw_wait(edit source, total)) }
 }
 
-// The two runs have the same lattice, rules and groups.
+// What's left of a wait is as good as a new one at the same total rate. So it's kept if a change
+// leaves the total as it was, and so is the time that a frozen run froze.
+fn reschedule<S: Owned + Copy + Equal>(
+  edit latest: Instant,
+  edit next: Instant?,
+  edit source: any Source,
+  board: Board<S>,
+  total_before: Weight,
+  now: Instant,
+) {
+  if board.total_rate() == total_before { return }
+
+  latest = now
+  next = schedule(board, now, edit source)
+}
+
+// The two runs have the same lattice, rules and groups, and the same tallies from earlier rules.
 pub spec fn Run.has_setup_of(self, other: Run<S, G, R>) -> Bool {
   identical(@board.lattice, other.board.lattice)
     and identical(@board.rules, other.board.rules)
     and identical(@grouping, other.grouping)
+    and identical(@carried, other.carried)
+}
+
+// A rule has this name, or one had it earlier.
+pub spec fn Run.has_tally(self, name: Str) -> Bool {
+  @carried.has(name) or @board.rules.any(rule => rule.name == name)
+}
+
+// How many events have fired by rules with this name.
+pub spec fn Run.tally(self, name: Str) -> Int {
+  (@carried.get(name) else 0) + fired_as(name, @board.rules, @fired, @fired.size)
 }
 
 // How many events have fired by a rule with this name, among the first `rule_count` rules.
-pub spec fn Run.tally(self, name: Str, rule_count: Int) -> Int {
-  require 0 <= rule_count <= @fired.size
+spec fn fired_as<S: Owned>(name: Str, rules: [Rule<S>], fired: [Size], rule_count: Int) -> Int {
+  require 0 <= rule_count <= fired.size, fired.size == rules.size
 
-  range_list(0, rule_count).sum(at => if @board.rules[at].name == name { @fired[at] } else { 0 })
+  range_list(0, rule_count).sum(at => if rules[at].name == name { fired[at] } else { 0 })
 }
 
 // The run that this many steps lead to, with nothing done in between.

@@ -1,0 +1,103 @@
+// Checks changes of the rules and the states during a run.
+
+import kinetic { Lattice, Rate, Rule, Simulation, Source, Status, fixed }
+
+// Every number is 2^63, so each wait is ln 2 over the total rate. The port counts them.
+port Halves {
+  draw() -> u64
+}
+
+data Counter { given: Int = 0 }
+
+Counter is Halves {
+  fn draw(edit self) -> u64 {
+    @given += 1
+    1 << 63
+  }
+}
+
+data Draws {}
+
+Draws is Source {
+  fn next_bits(edit self) -> u64 { Halves.draw() }
+}
+
+with Halves = Counter {}
+
+fn convert(name: Str, from: Int, to: Int, rate: Rate = 1) -> Rule<Int> {
+  Rule.convert(name, from, to, fixed(_, rate))
+}
+
+// Starts with sites that hold 0, and have no neighbors.
+fn apart(sites: Size, rules: [Rule<Int>]) -> Simulation<Int, Int, Draws> {
+  kinetic.start(
+    Lattice.new(List.filled(sites, List<Int>())),
+    List.filled(sites, 0),
+    rules,
+    Draws {},
+  )
+}
+
+// Compares times to four places.
+fn is_about(time: F64?, expected: F64) -> Bool {
+  time is some(exact) and exact.to_fixed(4) == expected.to_fixed(4)
+}
+
+fn frozen_since(status: Status) -> F64? {
+  if status is :frozen(since) { since } else { none }
+}
+
+test "a new total rate takes one number, for a wait that's counted from the change" {
+  var simulation = apart(1, [convert("grow", 0, 1)])
+  expect is_about(simulation.next_event_time(), 0.6931)
+
+  simulation.run_until(0.5)
+  simulation.replace_rules([convert("grow", 0, 1, rate: 10)])
+  expect is_about(simulation.next_event_time(), 0.5693) and Halves.given == 2
+
+  simulation.run_until(1.0)
+  expect is_about(frozen_since(simulation.status()), 0.5693)
+  expect is_about(simulation.time_in_states()[0], 0.5693)
+  expect is_about(simulation.time_in_states()[1], 0.4307)
+}
+
+test "at the same total rate, the next event keeps its time, and goes by the new rules" {
+  var simulation = apart(1, [convert("grow", 0, 1)])
+  simulation.run_until(0.5)
+  simulation.replace_rules([convert("fade", 0, 2)])
+  expect is_about(simulation.next_event_time(), 0.6931) and Halves.given == 1
+
+  simulation.run_until(1.0)
+  expect simulation.states() == [2]
+  expect simulation.tallies().into_list() == [("grow", 0), ("fade", 1)]
+}
+
+test "several changes at one time each take a number in turn, even if they cancel out" {
+  var simulation = apart(1, [convert("grow", 0, 1)])
+  simulation.run_until(0.5)
+  simulation.replace_rules([convert("grow", 0, 1, rate: 2)])
+  simulation.replace_rules([])
+  expect simulation.status() == :frozen(0.5) and Halves.given == 2
+
+  simulation.replace_rules([convert("grow", 0, 1)])
+  expect is_about(simulation.next_event_time(), 1.1931) and Halves.given == 3
+}
+
+test "tallies carry on by name, and a lattice that stays frozen keeps its time" {
+  land = convert("land", 0, 1)
+  var simulation = apart(4, [land])
+  simulation.run_until(0.5)
+  expect simulation.states() == [0, 1, 1, 0]
+
+  simulation.replace_rules([])
+  expect simulation.status() == :frozen(0.5) and simulation.tallies()["land"] == 2
+
+  simulation.run_until(1.0)
+  simulation.replace_rules([convert("never", 5, 6)])
+  expect simulation.status() == :frozen(0.5)
+
+  simulation.replace_rules([convert("leave", 1, 2), land, land])
+  while simulation.step() is :fired(_) {}
+  expect simulation.tallies().into_list() == [("land", 4), ("never", 0), ("leave", 4)]
+  expect simulation.event_count() == 8
+}
