@@ -5,6 +5,7 @@ pub module
 import random
 import ./src/board { Board, has_no_events, has_states, is_outcome, is_possible }
 import ./src/chance
+import ./src/change { check_position }
 import ./src/directions
 import ./src/instant { Instant }
 import ./src/lattice
@@ -20,6 +21,8 @@ pub type Rate = rules.Rate
 pub type Rule<S: Owned> = rules.Rule<S>
 pub type Site<S: Owned> = rules.Site<S>
 pub type Pair<S: Owned> = rules.Pair<S>
+
+pub type BadPosition = change.BadPosition
 
 pub type Candidate = board.Candidate
 pub trait Source = chance.Source
@@ -42,7 +45,7 @@ pub type Simulation<S: Owned + Copy + Equal, G: Owned + Copy + Key, R: Owned + C
   }
 
   // Only a change sets a new course, from a new origin, or replaces a rule.
-  claim every method except [replace_rules] {
+  claim every method except [replace_rules, replace_rule] {
     identical(@origin, old @origin) and @run.has_setup_of(old @run)
   }
 
@@ -238,6 +241,14 @@ pub fn Simulation.snapshots_at(edit self, times: [F64]) -> List<Snapshot<S, G>> 
 // Replaces all the rules, at the clock's present time.
 pub fn Simulation.replace_rules(edit self, take rules: List<Rule<S>>) {
   @run.replace_rules(rules, @now())
+  @origin = proof_only(@run)
+}
+
+// Replaces the rule at this position, at the clock's present time. No other rule's rates are looked
+// up again.
+pub fn Simulation.replace_rule(edit self, position: Int, take rule: Rule<S>) fails BadPosition {
+  check_position(position, @run.board.rules.size)
+  @run.replace_rule(position, rule, @now())
   @origin = proof_only(@run)
 }
 

@@ -222,6 +222,11 @@ pub fn Board.replace_rules(edit self, take rules: List<Rule<S>>) {
   @rules = rules
 }
 
+pub fn Board.replace_rule(edit self, position: Size, take rule: Rule<S>) {
+  @trees[position] = RateTree.new(scan(rule, @lattice, @sites))
+  @rules[position] = rule
+}
+
 fn set_state<S: Owned + Copy>(
   edit sites: List<Site<S>>,
   edit affected: Affected,

@@ -77,6 +77,16 @@ pub fn Run.replace_rules(edit self, take rules: List<Rule<S>>, now: Instant) {
   reschedule(edit @latest, edit @next, edit @source, @board, total, now)
 }
 
+pub fn Run.replace_rule(edit self, position: Size, take rule: Rule<S>, now: Instant) {
+  total = @board.total_rate()
+
+  // Every rule's tally is carried, so that a new name comes after all of theirs.
+  add_tallies(edit @carried, @board.rules, @fired)
+  @fired = List.filled(@fired.size, Size(0))
+  @board.replace_rule(position, rule)
+  reschedule(edit @latest, edit @next, edit @source, @board, total, now)
+}
+
 pub fn Run.tallies(self) -> Map<Text, Int> {
   var tallies = @carried
   add_tallies(edit tallies, @board.rules, @fired)

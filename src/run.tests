@@ -1,7 +1,7 @@
 import random
 import ../kinetic { Simulation, fixed }
 import ./lattice { Lattice }
-import ./rules { PairAction, Rule, SiteAction }
+import ./rules { PairAction, Rate, Rule, SiteAction }
 
 type Cell = empty | atom
 
@@ -15,8 +15,7 @@ fn step_and_count_refreshes(edit simulation: Simulation<Cell, Cell>) -> Bool {
   event.neighbor is not none
 }
 
-test "each event of a run refreshes only what can see it, however large the grid is" {
-  width = each(6, 12)
+fn stirred(width: Size) -> Simulation<Cell, Cell> {
   grid = Lattice.grid([:wrapped(width), :wrapped(width)])
   rules: List<Rule<Cell>> = [
     Rule.hop("hop", :empty, fixed(_, 1)),
@@ -24,7 +23,24 @@ test "each event of a run refreshes only what can see it, however large the grid
   ]
 
   states = List.filled_by(grid.size, site => Cell.all[site % 2])
-  var simulation = kinetic.start(grid, states, rules, random.new(1))
+  kinetic.start(grid, states, rules, random.new(1))
+}
+
+test "each event of a run refreshes only what can see it, however large the grid is" {
+  var simulation = stirred(each(6, 12))
   for _ in 0..50 { _ = step_and_count_refreshes(edit simulation) }
   expect simulation.tallies().all((_, tally) => tally > 10)
+}
+
+fn replace_and_count_lookups(edit simulation: Simulation<Cell, Cell>, rate: Rate) {
+  tested claim SiteAction<Cell>.rate_at.calls.size == 36
+  tested claim PairAction<Cell>.rate_at never called
+
+  simulation.replace_rule(1, Rule.convert("land", :empty, :atom, fixed(_, rate)))
+}
+
+test "replacing one rule looks up its own rates once, and no other rule's" {
+  var simulation = stirred(6)
+  replace_and_count_lookups(edit simulation, 5)
+  expect simulation.total_rate() == 18 * 2 + 18 * 5
 }

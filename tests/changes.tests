@@ -1,6 +1,6 @@
 // Checks changes of the rules and the states during a run.
 
-import kinetic { Lattice, Rate, Rule, Simulation, Source, Status, fixed }
+import kinetic { BadPosition, Lattice, Rate, Rule, Simulation, Source, Status, fixed }
 
 // Every number is 2^63, so each wait is ln 2 over the total rate. The port counts them.
 port Halves {
@@ -47,12 +47,21 @@ fn frozen_since(status: Status) -> F64? {
   if status is :frozen(since) { since } else { none }
 }
 
+// Replaces a simulation's only rule, in each of the two ways.
+fn replace_only_rule(edit simulation: Simulation<Int, Int, Draws>, rule: Rule<Int>) {
+  if each(true, false) {
+    simulation.replace_rule(0, rule)
+  } else {
+    simulation.replace_rules([rule])
+  }
+}
+
 test "a new total rate takes one number, for a wait that's counted from the change" {
   var simulation = apart(1, [convert("grow", 0, 1)])
   expect is_about(simulation.next_event_time(), 0.6931)
 
   simulation.run_until(0.5)
-  simulation.replace_rules([convert("grow", 0, 1, rate: 10)])
+  replace_only_rule(edit simulation, convert("grow", 0, 1, rate: 10))
   expect is_about(simulation.next_event_time(), 0.5693) and Halves.given == 2
 
   simulation.run_until(1.0)
@@ -64,7 +73,7 @@ test "a new total rate takes one number, for a wait that's counted from the chan
 test "at the same total rate, the next event keeps its time, and goes by the new rules" {
   var simulation = apart(1, [convert("grow", 0, 1)])
   simulation.run_until(0.5)
-  simulation.replace_rules([convert("fade", 0, 2)])
+  replace_only_rule(edit simulation, convert("fade", 0, 2))
   expect is_about(simulation.next_event_time(), 0.6931) and Halves.given == 1
 
   simulation.run_until(1.0)
@@ -100,4 +109,26 @@ test "tallies carry on by name, and a lattice that stays frozen keeps its time" 
   while simulation.step() is :fired(_) {}
   expect simulation.tallies().into_list() == [("land", 4), ("never", 0), ("leave", 4)]
   expect simulation.event_count() == 8
+}
+
+test "a new name is listed last, wherever its rule is" {
+  var simulation = apart(1, [convert("first", 0, 1), convert("second", 1, 2)])
+  _ = simulation.step()
+  simulation.replace_rule(0, convert("third", 2, 3))
+  while simulation.step() is :fired(_) {}
+  expect simulation.tallies().into_list() == [("first", 1), ("second", 1), ("third", 1)]
+}
+
+test "a position that doesn't exist is refused, and nothing changes" {
+  var simulation = apart(3, [convert("grow", 0, 1)])
+  before = (simulation.snapshot(), simulation.candidates(), simulation.next_event_time())
+
+  position = each(1, -1, Int.max_value(), Int.min_value())
+  expect simulation.replace_rule(position, convert("fade", 0, 2, rate: 5)) fails BadPosition(e)
+    and e == BadPosition { position, rules: 1 }
+
+  expect (simulation.snapshot(), simulation.candidates(), simulation.next_event_time()) == before
+  expect Halves.given == 1
+  expect "{BadPosition { position: -1, rules: 1 }}"
+    == "there's no rule at position -1: the list has 1 rule"
 }
