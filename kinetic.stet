@@ -5,7 +5,7 @@ pub module
 import random
 import ./src/board { Board, has_no_events, has_states, is_outcome, is_possible }
 import ./src/chance
-import ./src/change { check_position }
+import ./src/change { check_position, check_sites }
 import ./src/directions
 import ./src/instant { Instant }
 import ./src/lattice
@@ -23,6 +23,7 @@ pub type Site<S: Owned> = rules.Site<S>
 pub type Pair<S: Owned> = rules.Pair<S>
 
 pub type BadPosition = change.BadPosition
+pub type BadSite = change.BadSite
 
 pub type Candidate = board.Candidate
 pub trait Source = chance.Source
@@ -45,9 +46,10 @@ pub type Simulation<S: Owned + Copy + Equal, G: Owned + Copy + Key, R: Owned + C
   }
 
   // Only a change sets a new course, from a new origin, or replaces a rule.
-  claim every method except [replace_rules, replace_rule] {
-    identical(@origin, old @origin) and @run.has_setup_of(old @run)
+  claim every method except [replace_rules, replace_rule, set_states] {
+    identical(@origin, old @origin)
   }
+  claim every method except [replace_rules, replace_rule] { @run.has_setup_of(old @run) }
 
   // It keeps the lattice and the groups that it started with.
   claim every method {
@@ -249,6 +251,14 @@ pub fn Simulation.replace_rules(edit self, take rules: List<Rule<S>>) {
 pub fn Simulation.replace_rule(edit self, position: Int, take rule: Rule<S>) fails BadPosition {
   check_position(position, @run.board.rules.size)
   @run.replace_rule(position, rule, @now())
+  @origin = proof_only(@run)
+}
+
+// Gives each of these sites its state, all at once, at the clock's present time. If a site is
+// listed twice, the last one wins.
+pub fn Simulation.set_states(edit self, states: [(Int, S)]) fails BadSite {
+  check_sites(states, @run.board.sites.size)
+  @run.set_states(states, @now())
   @origin = proof_only(@run)
 }
 

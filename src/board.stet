@@ -227,6 +227,18 @@ pub fn Board.replace_rule(edit self, position: Size, take rule: Rule<S>) {
   @rules[position] = rule
 }
 
+// Rates are only refreshed once every state is set, so no rule sees one that's overwritten.
+pub fn Board.set_states(edit self, states: [(Int, S)]) {
+  spec before = @sites
+
+  @affected.clear()
+  for (index, state) in states {
+    set_state(edit @sites, edit @affected, @lattice, index, state)
+  }
+
+  refresh(edit @trees, edit @affected, @rules, @lattice, @sites, proof_only(before))
+}
+
 fn set_state<S: Owned + Copy>(
   edit sites: List<Site<S>>,
   edit affected: Affected,

@@ -71,6 +71,10 @@ pub fn Occupancy.move(edit self, site: Size, group: G, now: Instant) {
   @account_of_site[site] = to
 }
 
+pub fn Occupancy.is_in(self, site: Size, group: G) -> Bool {
+  @account_of_group.get(group) == some(@account_of_site[site])
+}
+
 pub fn Occupancy.counts(self) -> Map<G, Int> {
   claim every group: G {
     (result.get(group) else 0)

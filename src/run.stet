@@ -87,6 +87,20 @@ pub fn Run.replace_rule(edit self, position: Size, take rule: Rule<S>, now: Inst
   reschedule(edit @latest, edit @next, edit @source, @board, total, now)
 }
 
+pub fn Run.set_states(edit self, states: [(Int, S)], now: Instant) {
+  total = @board.total_rate()
+  @board.set_states(states)
+  for (site, _) in states {
+    // The state is read from the board, so the books never see one that was overwritten.
+    group = @grouping.of(@board.sites[site].state)
+
+    // A move within a group would change how its time is rounded.
+    if not @occupancy.is_in(site, group) { @occupancy.move(site, group, now) }
+  }
+
+  reschedule(edit @latest, edit @next, edit @source, @board, total, now)
+}
+
 pub fn Run.tallies(self) -> Map<Text, Int> {
   var tallies = @carried
   add_tallies(edit tallies, @board.rules, @fired)

@@ -44,3 +44,17 @@ test "replacing one rule looks up its own rates once, and no other rule's" {
   replace_and_count_lookups(edit simulation, 5)
   expect simulation.total_rate() == 18 * 2 + 18 * 5
 }
+
+fn set_and_count_lookups(edit simulation: Simulation<Cell, Cell>, state: Cell) {
+  tested claim SiteAction<Cell>.rate_at.calls.size == 5
+  tested claim PairAction<Cell>.rate_at.calls.size == 32
+
+  simulation.set_states([(0, :empty), (0, state)])
+}
+
+test "setting a site refreshes only what can see it, and only once" {
+  var simulation = stirred(each(6, 12))
+  _ = simulation.step()
+  set_and_count_lookups(edit simulation, :atom)
+  expect simulation.state(0) == :atom
+}

@@ -1,6 +1,9 @@
 // Checks changes of the rules and the states during a run.
 
-import kinetic { BadPosition, Lattice, Rate, Rule, Simulation, Source, Status, fixed }
+import kinetic {
+  BadPosition, BadSite, Lattice, Rate, Rule, Simulation, Site, Source, Status, fixed,
+}
+import random
 
 // Every number is 2^63, so each wait is ln 2 over the total rate. The port counts them.
 port Halves {
@@ -131,4 +134,114 @@ test "a position that doesn't exist is refused, and nothing changes" {
   expect Halves.given == 1
   expect "{BadPosition { position: -1, rules: 1 }}"
     == "there's no rule at position -1: the list has 1 rule"
+}
+
+test "setting a site wakes a frozen lattice" {
+  spread = Rule.react("spread", (1, 0), (1, 1), fixed(_, 1))
+  var simulation = kinetic.start(Lattice.grid([:walled(3)]), [0, 0, 0], [spread], Draws {})
+  expect simulation.status() == :frozen(0.0)
+
+  simulation.run_until(10.0)
+  simulation.set_states([(0, 1)])
+  expect simulation.status() == :running and simulation.event_count() == 0
+  expect is_about(simulation.next_event_time(), 10.6931)
+
+  simulation.run_until(20.0)
+  expect is_about(frozen_since(simulation.status()), 11.3863)
+  expect simulation.tallies()["spread"] == 2
+  expect is_about(simulation.time_in_states()[0], 32.0794)
+  expect is_about(simulation.time_in_states()[1], 27.9206)
+}
+
+test "after a change, events give their rules' positions in the new list" {
+  land = convert("land", 0, 1)
+  var simulation = apart(4, [land])
+  simulation.run_until(0.5)
+  expect simulation.states() == [0, 1, 1, 0]
+
+  simulation.replace_rules([])
+  expect simulation.status() == :frozen(0.5) and simulation.tallies()["land"] == 2
+
+  simulation.run_until(1.0)
+  simulation.set_states([(0, 1)])
+  expect simulation.status() == :frozen(0.5)
+
+  simulation.run_until(2.0)
+  simulation.replace_rules([convert("leave", 1, 2), land])
+  expect simulation.tallies().into_list() == [("land", 2), ("leave", 0)]
+
+  var fired = List<(Int, Int)>()
+  while simulation.step() is :fired(event) { fired.push((event.rule, event.site)) }
+  expect fired == [(0, 2), (0, 1), (1, 3), (0, 3), (0, 0)]
+  expect is_about(frozen_since(simulation.status()), 3.7906)
+  expect simulation.tallies().into_list() == [("land", 3), ("leave", 4)] and Halves.given == 22
+}
+
+test "if a site is listed twice, the last one wins, and the other is never listed" {
+  var simulation = apart(3, [convert("grow", 0, 1)])
+  simulation.set_states([(1, 7), (1, 2)])
+  expect simulation.states() == [0, 2, 0]
+  expect simulation.populations() == Map.of_pairs([(0, 2), (2, 1)])
+  expect not simulation.time_in_states().has(7)
+}
+
+test "an empty list of states changes nothing, and nor does one with a bad site" {
+  var simulation = apart(3, [convert("grow", 0, 1)])
+  before = (simulation.snapshot(), simulation.candidates(), simulation.next_event_time())
+
+  simulation.set_states([])
+  site = each(3, -1, Int.max_value(), Int.min_value())
+  expect simulation.set_states([(0, 1), (site, 1), (4, 1)]) fails BadSite(e)
+    and e == BadSite { site, sites: 3 }
+
+  expect (simulation.snapshot(), simulation.candidates(), simulation.next_event_time()) == before
+  expect Halves.given == 1
+  expect "{BadSite { site: 3, sites: 3 }}" == "there's no site 3: the lattice has 3 sites"
+}
+
+fn if_all_agree(site: Site<Int>) -> Rate {
+  if site.count(site.state) != site.neighbors.size { panic("a rule saw a change half made") }
+  1
+}
+
+fn same_state(site: Site<Int>) -> Int { site.state }
+
+fn is_even(state: Int) -> Bool {
+  if state == 7 { panic("the books saw a state that was overwritten") }
+  state % 2 == 0
+}
+
+test "sites are set all at once, as rules and groups see it" {
+  ring = Lattice.grid([:wrapped(3)])
+  rule = Rule.on_site("stay", same_state, if_all_agree)
+  var simulation = kinetic.start_grouped(ring, [0, 0, 0], [rule], Draws {}, is_even)
+  simulation.run_until(1.0)
+  simulation.set_states([(0, 7), (1, 3), (2, 3), (0, 3)])
+  expect simulation.populations() == Map.of_pairs([(true, 0), (false, 3)])
+
+  simulation.run_until(3.0)
+  expect simulation.time_in_states() == Map.of_pairs([(true, 3.0), (false, 6.0)])
+}
+
+test "a site takes the state that it's given, even if that's equal to the one that it has" {
+  var simulation = kinetic.start_grouped(Lattice.new([[]]), [0.0], [], Draws {}, is_nan)
+  simulation.set_states([(0, -0.0)])
+  expect simulation.state(0).bits() == (-0.0).bits()
+}
+
+fn is_nan(state: F64) -> Bool { state.is_nan() }
+
+// After a step, the clock's reading is rounded by far more than these visits last.
+test "a change just after an event is made at that event's own instant" {
+  flicker = [convert("land", 0, 1), convert("leave", 2, 0, rate: 1_000_000_000_000_000_000)]
+  var simulation = kinetic.start(Lattice.new([[]]), [0], flicker, random.new(1))
+  for _ in 0..10_000 {
+    _ = simulation.step()
+    simulation.set_states([(0, 2)])
+    _ = simulation.step()
+  }
+
+  // There were 10,000 visits of about 1e-18 each, so the standard error is 1%.
+  expect simulation.time_in_states()[1] == 0.0
+  expect 0.96e-14 < simulation.time_in_states()[2] < 1.04e-14
 }
