@@ -1,7 +1,8 @@
 // Checks changes of the rules and the states during a run.
 
 import kinetic {
-  BadPosition, BadSite, Lattice, Rate, Rule, Simulation, Site, Source, Status, fixed,
+  BadPosition, BadSite, Lattice, Pair, Rate, Rule, Simulation, Site, Snapshot, Source, Status,
+  fixed,
 }
 import random
 
@@ -244,4 +245,32 @@ test "a change just after an event is made at that event's own instant" {
   // There were 10,000 visits of about 1e-18 each, so the standard error is 1%.
   expect simulation.time_in_states()[1] == 0.0
   expect 0.96e-14 < simulation.time_in_states()[2] < 1.04e-14
+}
+
+type Spot = bare | atom
+
+fn hop_rate(pair: Pair<Spot>) -> Rate {
+  if pair.from.count(:atom) == 0 { 1000 } else { 0 }
+}
+
+test "changes to the same rules and states leave the first example's crystal as it was" {
+  surface = Lattice.grid([:wrapped(32), :wrapped(32)])
+  rules: List<Rule<Spot>> = [
+    Rule.convert("land", :bare, :atom, fixed(_, 1)),
+    Rule.hop("hop", :bare, hop_rate),
+  ]
+
+  var crystal = kinetic.start(surface, List.filled(surface.size, Spot.bare), rules, random.new(42))
+  var snapshots = List<Snapshot<Spot, Spot>>()
+  for (change_time, snapshot_times) in [(0.05, [0.1].list()), (0.5, [1.0, 50.0].list())] {
+    crystal.run_until(change_time)
+    crystal.replace_rules(rules)
+    crystal.set_states([(0, crystal.state(0))])
+    snapshots.append(crystal.snapshots_at(snapshot_times))
+  }
+
+  expect snapshots.map(snapshot => (snapshot.tallies["land"], snapshot.tallies["hop"]))
+    == [(97, 2190), (665, 3710), (1024, 3711)]
+
+  expect crystal.status() is :frozen(since) and since.to_fixed(2) == "7.31"
 }

@@ -157,8 +157,7 @@ test "a run matches the model, event for event" (
   speed = if is_fast { 1 << 60 } else { 1 }
   var rng = random.new(seed)
   var model = random_model(edit rng, size, kinds.first_items(6), has_gaps)
-  rules = List.filled_by(model.kinds.size, salt => model.kinds[salt].rule(salt, speed))
-  var simulation = kinetic.start(model.lattice(), model.states, rules, rng)
+  var simulation = kinetic.start(model.lattice(), model.states, model.rules(speed), rng)
 
   var books = Books {
     time: 0.0,
@@ -197,4 +196,144 @@ test "a run matches the model, event for event" (
     expect event.neighbor == candidate.neighbor and is_close(event.time, speed, books.time)
     expect_match(simulation, speed, model.states, books)
   }
+}
+
+// A model that's part of the way through a run. `next` is none while it's frozen.
+data Trial { model: Model, books: Books, rng: random.Rng, next: F64?, frozen_since: F64 }
+
+fn Model.total(self) -> Int { @scan().sum(move => move.candidate.rate) }
+
+fn Model.rules(self, speed: Int) -> List<Rule<Cell>> {
+  List.filled_by(@kinds.size, salt => @kinds[salt].rule(salt, speed))
+}
+
+fn Trial.list_new_names_and_states(edit self) {
+  for kind in @model.kinds { _ = @books.tallies.get_or_insert(kind.name, 0) }
+  @books.pass(@model.states, 0.0)
+}
+
+fn Trial.start_waiting(edit self) {
+  total = @model.total()
+  if total == 0 {
+    @next = none
+    @frozen_since = @books.time
+  } else {
+    @next = @books.time - next_fraction(edit @rng).ln() / F64(total)
+  }
+}
+
+fn Trial.step(edit self) {
+  next = @next else return
+  @books.pass(@model.states, next - @books.time)
+  Move { candidate, states } = pick(@model.scan(), next_fraction(edit @rng))
+  _ = @rng.next()
+  @model.states = states
+  @books.tallies.increment(@model.kinds[candidate.rule].name)
+  @start_waiting()
+}
+
+type Action = step | pause | replace_rules([Kind?; 3]) | replace_rule(u8, Kind) | set_states(u8)
+
+// Does the same to the model and to the simulation. A pause is halfway to the next event.
+fn Trial.act(edit self, edit simulation: Simulation<Cell, Cell>, action: Action, speed: Int) {
+  total_before = @model.total()
+  match action {
+    :step => {
+      _ = simulation.step()
+      @step()
+      return
+    }
+    :pause => {
+      @books.pass(@model.states, if @next is some(next) { (next - @books.time) / 2.0 } else { 1.0 })
+      simulation.run_until(max(simulation.time, @books.time / F64(speed)))
+    }
+    :replace_rules(kinds) => {
+      @model.kinds = kinds.filter_map(kind => kind)
+      simulation.replace_rules(@model.rules(speed))
+    }
+    :replace_rule(number, kind) => {
+      if @model.kinds.is_empty() { return }
+      position = Int(number) % @model.kinds.size
+      @model.kinds[position] = kind
+      simulation.replace_rule(position, kind.rule(position, speed))
+    }
+    :set_states(seed) => {
+      var rng = random.new(seed)
+      count = rng.below(6)
+      states =
+        List.filled_by(count, _ => (Int(rng.below(@model.states.size)), Cell.all[rng.below(3)]))
+      for (site, state) in states { @model.states[site] = state }
+      simulation.set_states(states)
+    }
+  }
+
+  if @model.total() != total_before { @start_waiting() }
+}
+
+fn Trial.expect_match(self, simulation: Simulation<Cell, Cell>, speed: Int) {
+  expect_match(simulation, speed, @model.states, @books)
+  expect simulation.tallies().keys() == @books.tallies.keys()
+  expect simulation.event_count() == @books.tallies.values().sum()
+  expect simulation.candidates()
+    == @model.scan().map(move => Candidate { ..move.candidate, rate: speed * move.candidate.rate })
+
+  if @next is some(next) {
+    expect simulation.next_event_time() is some(time) and is_close(time, speed, next)
+  } else {
+    expect simulation.status() is :frozen(since) and is_close(since, speed, @frozen_since)
+  }
+}
+
+test "a run with changes matches the model" (
+  seed: u32,
+  size: SiteCount,
+  kinds: List<Kind>,
+  actions: [Action; 30],
+  is_fast: Bool,
+  has_gaps: Bool,
+) {
+  speed = if is_fast { 1 << 60 } else { 1 }
+  var rng = random.new(seed)
+  model = random_model(edit rng, size, kinds.first_items(4), has_gaps)
+  var simulation = kinetic.start(model.lattice(), model.states, model.rules(speed), rng)
+
+  books = Books { time: 0.0, tallies: Map(), time_in: Map() }
+  var trial = Trial { model, books, rng, next: none, frozen_since: 0.0 }
+  trial.list_new_names_and_states()
+  trial.start_waiting()
+  for action in actions {
+    trial.act(edit simulation, action, speed)
+    trial.list_new_names_and_states()
+    trial.expect_match(simulation, speed)
+  }
+}
+
+// Each flag says whether to pause halfway to the next event before the changes.
+test "a change to the same rules or states leaves a run as it was, to the last bit" (
+  seed: u32,
+  size: SiteCount,
+  kinds: List<Kind>,
+  pauses: [Bool; 20],
+) {
+  var rng = random.new(seed)
+  model = random_model(edit rng, size, kinds.first_items(4), has_gaps: false)
+  rules = model.rules(1)
+  var changed = kinetic.start(model.lattice(), model.states, rules, rng)
+  var plain = copy changed
+  for should_pause in pauses {
+    if should_pause {
+      changed.run_until((changed.time + (changed.next_event_time() else changed.time + 1.0)) / 2.0)
+    }
+
+    changed.replace_rules(rules)
+    for position, rule in rules { changed.replace_rule(position, rule) }
+
+    site = rng.below(size)
+    changed.set_states([(site, :blue), (site, changed.state(site))])
+    expect changed.step() == plain.step()
+  }
+
+  plain.run_until(changed.time)
+  changed.run_until(changed.time)
+  expect changed.snapshot() == plain.snapshot()
 }
