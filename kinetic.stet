@@ -5,7 +5,7 @@ pub module
 import random
 import ./src/board { Board, has_no_events, has_states, is_outcome, is_possible }
 import ./src/chance
-import ./src/change { check_position, check_sites }
+import ./src/conditions { check_changes, check_position, check_sites }
 import ./src/directions
 import ./src/instant { Instant }
 import ./src/lattice
@@ -22,8 +22,11 @@ pub type Rule<S: Owned> = rules.Rule<S>
 pub type Site<S: Owned> = rules.Site<S>
 pub type Pair<S: Owned> = rules.Pair<S>
 
-pub type BadPosition = change.BadPosition
-pub type BadSite = change.BadSite
+pub type Change<S: Owned> = conditions.Change<S>
+pub type BadChange = conditions.BadChange
+pub type ChangeProblem = conditions.ChangeProblem
+pub type BadPosition = conditions.BadPosition
+pub type BadSite = conditions.BadSite
 
 pub type Candidate = board.Candidate
 pub trait Source = chance.Source
@@ -46,10 +49,12 @@ pub type Simulation<S: Owned + Copy + Equal, G: Owned + Copy + Key, R: Owned + C
   }
 
   // Only a change sets a new course, from a new origin, or replaces a rule.
-  claim every method except [replace_rules, replace_rule, set_states] {
+  claim every method except [replace_rules, replace_rule, set_states, make, run_schedule] {
     identical(@origin, old @origin)
   }
-  claim every method except [replace_rules, replace_rule] { @run.has_setup_of(old @run) }
+  claim every method except [replace_rules, replace_rule, make, run_schedule] {
+    @run.has_setup_of(old @run)
+  }
 
   // It keeps the lattice and the groups that it started with.
   claim every method {
@@ -184,6 +189,12 @@ fn check_time(time: F64, earliest: F64) fails BadTime {
   if not (time.is_finite() and time >= earliest) { fail BadTime { time, earliest } }
 }
 
+fn check_times(times: [F64], now: F64) fails BadTime {
+  for at, time in times {
+    check_time(time, if at == 0 { now } else { times[at - 1] })
+  }
+}
+
 // Runs to each of these times in turn, and takes a snapshot there. If the times aren't in order, it
 // fails before it runs anything.
 pub fn Simulation.snapshots_at(edit self, times: [F64]) -> List<Snapshot<S, G>> fails BadTime {
@@ -208,9 +219,7 @@ pub fn Simulation.snapshots_at(edit self, times: [F64]) -> List<Snapshot<S, G>> 
     }
   }
 
-  for at, time in times {
-    check_time(time, if at == 0 { @time } else { times[at - 1] })
-  }
+  check_times(times, @time)
 
   var snapshots = List<Snapshot<S, G>>()
   for at, time in times {
@@ -260,6 +269,47 @@ pub fn Simulation.set_states(edit self, states: [(Int, S)]) fails BadSite {
   check_sites(states, @run.board.sites.size)
   @run.set_states(states, @now())
   @origin = proof_only(@run)
+}
+
+// Makes each change at its time, and takes a snapshot at each of `times`. Each list has to be in
+// order. At a shared time, the events that are due come first, then the changes, and then the
+// snapshots. If any part is refused, it fails before it runs anything.
+pub fn Simulation.run_schedule(
+  edit self,
+  changes: [(F64, Change<S>)],
+  times: [F64],
+) -> List<Snapshot<S, G>> fails BadTime | BadChange {
+  check_times(changes.map(timed => timed.0), @time)
+  check_times(times, @time)
+  check_changes(changes, @run.board.sites.size, @run.board.rules.size)
+
+  var made: Size = 0, snapshots = List<Snapshot<S, G>>()
+  while made < changes.size or snapshots.size < times.size {
+    is_change_next = made < changes.size
+      and (snapshots.size == times.size or changes[made].0 <= times[snapshots.size])
+
+    // It doesn't run to a change's time again. A new wait may be too short to move the clock, and
+    // its event has to come after the other changes and the snapshots at that time.
+    time = if is_change_next { changes[made].0 } else { times[snapshots.size] }
+    if made == 0 or changes[made - 1].0 < time { @run_until(time) }
+
+    if is_change_next {
+      @make(changes[made].1) catch _ { panic("the changes were checked") }
+      made += 1
+    } else {
+      snapshots.push(@snapshot())
+    }
+  }
+
+  snapshots
+}
+
+fn Simulation.make(edit self, change: Change<S>) fails BadPosition | BadSite {
+  match change {
+    :replace_rules(rules) => @replace_rules(rules)
+    :replace_rule(position, rule) => @replace_rule(position, rule)
+    :set_states(states) => @set_states(states)
+  }
 }
 
 // At an event, @time is rounded, and may be slightly before the event's own instant.

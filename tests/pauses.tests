@@ -1,7 +1,7 @@
 // Checks that pauses and snapshots don't change a run whose numbers come from a port. A copy of
 // such a source shares its numbers, so even one that's taken from a copy is missed by the run.
 
-import kinetic { Lattice, Rule, Simulation, Snapshot, Source, fixed }
+import kinetic { Change, Lattice, Rule, Simulation, Snapshot, Source, fixed }
 import random
 
 port Dice {
@@ -77,4 +77,29 @@ test "whatever is done on the way, a run takes the same numbers from a port as p
   calls: List<Call>,
 ) {
   expect ending(seed, calls) == ending(seed, [])
+}
+
+// Refills the ring, freezes it, wakes it with faster hops, and then lets the particles leave again.
+fn stages() -> List<(F64, Change<Int>)> {
+  [
+    (0.2, :set_states([(0, 1), (4, 1)])),
+    (0.4, :replace_rules([])),
+    (0.6, :replace_rules([Rule.hop("hop", 0, fixed(_, 9))])),
+    (0.6, :replace_rule(0, Rule.hop("hop", 0, fixed(_, 20)))),
+    (0.8, :replace_rules(leaking())),
+  ]
+}
+
+fn staged_ending(seed: u32, times: [F64]) -> (Snapshot<Int, Int>, u64) {
+  with Dice = Shaker { rng: random.new(seed) } {
+    var simulation = on_a_ring(leaking())
+    _ = simulation.run_schedule(stages(), times)
+    simulation.run_until(1e9)
+    (simulation.snapshot(), Dice.roll())
+  }
+}
+
+test "snapshots between changes take no numbers from a port" (seed: u32, ticks: List<u8>) {
+  times = ticks.sorted().map(tick => F64(tick / 10) / 20.0)
+  expect staged_ending(seed, times) == staged_ending(seed, [])
 }
