@@ -3,7 +3,7 @@
 pub module
 
 import random
-import ./src/board { Board, has_no_events, has_states, is_outcome, is_possible }
+import ./src/board { Board, are_set, are_sites, has_no_events, has_states, is_outcome, is_possible }
 import ./src/chance
 import ./src/conditions { check_changes, check_position, check_sites }
 import ./src/directions
@@ -251,6 +251,9 @@ pub fn Simulation.snapshots_at(edit self, times: [F64]) -> List<Snapshot<S, G>> 
 
 // Replaces all the rules, at the clock's present time.
 pub fn Simulation.replace_rules(edit self, take rules: List<Rule<S>>) {
+  claim identical(@run.board.rules, old rules) and identical(@run.board.sites, old @run.board.sites)
+  claim @is_change_of(old self)
+
   @run.replace_rules(rules, @now())
   @origin = proof_only(@run)
 }
@@ -258,6 +261,13 @@ pub fn Simulation.replace_rules(edit self, take rules: List<Rule<S>>) {
 // Replaces the rule at this position, at the clock's present time. No other rule's rates are looked
 // up again.
 pub fn Simulation.replace_rule(edit self, position: Int, take rule: Rule<S>) fails BadPosition {
+  claim succeeds == (0 <= position < old @run.board.rules.size)
+  claim if fails { identical(self, old self) } else { @is_change_of(old self) }
+  claim if succeeds {
+    identical(@run.board.rules, (old @run.board.rules).with_item_at(position, old rule))
+      and identical(@run.board.sites, old @run.board.sites)
+  }
+
   check_position(position, @run.board.rules.size)
   @run.replace_rule(position, rule, @now())
   @origin = proof_only(@run)
@@ -266,6 +276,10 @@ pub fn Simulation.replace_rule(edit self, position: Int, take rule: Rule<S>) fai
 // Gives each of these sites its state, all at once, at the clock's present time. If a site is
 // listed twice, the last one wins.
 pub fn Simulation.set_states(edit self, states: [(Int, S)]) fails BadSite {
+  claim succeeds == are_sites(states, old @run.board.sites.size)
+  claim if fails { identical(self, old self) } else { @is_change_of(old self) }
+  claim if succeeds { are_set(old @run.board.sites, states, @run.board.sites) }
+
   check_sites(states, @run.board.sites.size)
   @run.set_states(states, @now())
   @origin = proof_only(@run)
@@ -419,6 +433,11 @@ spec fn Simulation.is_start_of(self, lattice: Lattice, states: [S], rules: [Rule
 // The run is just where plain steps would have put it, from its start or its latest change.
 spec fn Simulation.is_on_course(self) -> Bool {
   identical(some(@run), @origin.after_steps(@run.event_count - @origin.event_count))
+}
+
+// A change has been made at the other's present time, and the run's course starts again from it.
+spec fn Simulation.is_change_of(self, before: Simulation<S, G, R>) -> Bool {
+  identical(@time, before.time) and @run.is_change_of(before.run, before.now()) and @is_on_course()
 }
 
 // The event was possible on this board, and leaves these sites.

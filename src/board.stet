@@ -217,22 +217,56 @@ pub fn Board.fire(edit self, ticket: Weight) -> Candidate {
 }
 
 pub fn Board.replace_rules(edit self, take rules: List<Rule<S>>) {
+  claim identical(@rules, old rules)
+  claim identical(@lattice, old @lattice) and identical(@sites, old @sites)
+
   @trees.clear()  // The trees are large, so the old ones go before the new ones are made.
   @trees = make_trees(rules, @lattice, @sites)
   @rules = rules
 }
 
 pub fn Board.replace_rule(edit self, position: Size, take rule: Rule<S>) {
+  proved require position < @rules.size
+
+  claim identical(@rules, (old @rules).with_item_at(position, old rule))
+  claim identical(@lattice, old @lattice) and identical(@sites, old @sites)
+
+  // No other rule is asked about anything.
+  claim every SiteAction<S>.rate_at(asked, _) returned _ {
+    @rules[position].action is :on_site(action) and identical(asked, action)
+  }
+
+  claim every PairAction<S>.rate_at(asked, _) returned _ {
+    @rules[position].action is :on_pair(action) and identical(asked, action)
+  }
+
   @trees[position] = RateTree.new(scan(rule, @lattice, @sites))
   @rules[position] = rule
 }
 
 // Rates are only refreshed once every state is set, so no rule sees one that's overwritten.
 pub fn Board.set_states(edit self, states: [(Int, S)]) {
+  proved require are_sites(states, @sites.size)
+
+  claim are_set(old @sites, states, @sites)
+  claim identical(@lattice, old @lattice) and identical(@rules, old @rules)
+
+  // The rules are only asked again about the sites that can see a listed one, and their pairs.
+  claim every SiteAction<S>.rate_at(_, site) returned _ { sees_any(@lattice, site.index, states) }
+  claim every PairAction<S>.rate_at(_, pair) returned _ {
+    sees_any(@lattice, pair.from.index, states) or sees_any(@lattice, pair.to.index, states)
+  }
+
   spec before = @sites
 
   @affected.clear()
-  for (index, state) in states {
+  for at, (index, state) in states {
+    invariant are_in_step(@sites, @lattice) and differ_only_at(@affected, @sites, before)
+    invariant are_set(before, states[..at], @sites)
+    invariant every site in 0..@lattice.size {
+      if @affected.has_site[site] { sees_any(@lattice, site, states) }
+    }
+
     set_state(edit @sites, edit @affected, @lattice, index, state)
   }
 
@@ -425,6 +459,29 @@ spec fn first_ticket(trees: [RateTree], rule: Int, place: Int) -> Int {
 // The site is one of the event's own, or has one of those as a neighbor.
 pub spec fn can_see(lattice: Lattice, site: Int, event: Candidate) -> Bool {
   sees(lattice, site, event.site) or (event.neighbor is some(other) and sees(lattice, site, other))
+}
+
+// The site is one of those listed, or has one of those as a neighbor.
+spec fn sees_any<S: Owned>(lattice: Lattice, site: Int, states: [(Int, S)]) -> Bool {
+  any listed in states { sees(lattice, site, listed.0) }
+}
+
+// Each site that's listed exists.
+pub spec fn are_sites<S: Owned>(states: [(Int, S)], site_count: Int) -> Bool {
+  every listed in states { 0 <= listed.0 < site_count }
+}
+
+// Each listed site has the last state that's listed for it, and the others are as they were.
+pub spec fn are_set<S: Owned>(before: [Site<S>], states: [(Int, S)], after: [Site<S>]) -> Bool {
+  after.size == before.size
+    and are_sites(states, after.size)
+    and (every at, listed in states {
+      identical(after[listed.0].state, listed.1)
+        or any later in at + 1..states.size { states[later].0 == listed.0 }
+    })
+    and every index, site in after {
+      identical(site.state, before[index].state) or any listed in states { listed.0 == index }
+    }
 }
 
 // Asked afresh, the event's rule gives it this rate, which isn't 0.

@@ -1,5 +1,6 @@
 // Changes of a run's conditions, and the checks that they pass before anything is edited.
 
+import ./board { are_sites }
 import ./rules { Rule }
 
 // A change for a schedule to make. Each does what the Simulation's method of the same name does.
@@ -30,7 +31,9 @@ BadSite is Shown {
   }
 }
 
-pub fn check_sites<S>(states: [(Int, S)], sites: Size) fails BadSite {
+pub fn check_sites<S: Owned>(states: [(Int, S)], sites: Size) fails BadSite {
+  claim succeeds == are_sites(states, sites)
+
   for (site, _) in states {
     if not (0 <= site < sites) { fail BadSite { site, sites } }
   }

@@ -72,6 +72,8 @@ pub fn Occupancy.move(edit self, site: Size, group: G, now: Instant) {
 }
 
 pub fn Occupancy.is_in(self, site: Size, group: G) -> Bool {
+  claim result == @has_site_in(site, group)
+
   @account_of_group.get(group) == some(@account_of_site[site])
 }
 

@@ -1,7 +1,7 @@
 // A run as it stood just after its latest event or change. Nothing else edits it, so what happens
 // in between, such as a snapshot, can't alter its course.
 
-import ./board { Board, Candidate, is_outcome, is_possible }
+import ./board { Board, Candidate, are_set, are_sites, is_outcome, is_possible }
 import ./chance { Source, draw_ticket, draw_wait }
 import ./instant { Instant }
 import ./occupancy { Occupancy }
@@ -70,6 +70,9 @@ pub fn Run.step(edit self) -> Candidate {
 }
 
 pub fn Run.replace_rules(edit self, take rules: List<Rule<S>>, now: Instant) {
+  claim identical(@board.rules, old rules) and identical(@board.sites, old @board.sites)
+  claim @is_change_of(old self, now)
+
   total = @board.total_rate()
   add_tallies(edit @carried, @board.rules, @fired)
   @fired = List.filled(rules.size, Size(0))
@@ -78,6 +81,11 @@ pub fn Run.replace_rules(edit self, take rules: List<Rule<S>>, now: Instant) {
 }
 
 pub fn Run.replace_rule(edit self, position: Size, take rule: Rule<S>, now: Instant) {
+  proved require position < @board.rules.size
+
+  claim identical(@board.rules, (old @board.rules).with_item_at(position, old rule))
+  claim identical(@board.sites, old @board.sites) and @is_change_of(old self, now)
+
   total = @board.total_rate()
 
   // Every rule's tally is carried, so that a new name comes after all of theirs.
@@ -88,9 +96,19 @@ pub fn Run.replace_rule(edit self, position: Size, take rule: Rule<S>, now: Inst
 }
 
 pub fn Run.set_states(edit self, states: [(Int, S)], now: Instant) {
+  proved require are_sites(states, @board.sites.size)
+
+  claim are_set(old @board.sites, states, @board.sites)
+  claim @has_setup_of(old self) and @is_change_of(old self, now)
+
   total = @board.total_rate()
   @board.set_states(states)
-  for (site, _) in states {
+  for at, (site, _) in states {
+    invariant @occupancy.site_count() == @board.sites.size and every index, other in @board.sites {
+      @occupancy.has_site_in(index, @grouping.of(other.state))
+        or any left in at..states.size { states[left].0 == index }
+    }
+
     // The state is read from the board, so the books never see one that was overwritten.
     group = @grouping.of(@board.sites[site].state)
 
@@ -110,6 +128,13 @@ pub fn Run.tallies(self) -> Map<Text, Int> {
 // Adds each rule's events to the tally for its name. A new name is listed after the others.
 fn add_tallies<S: Owned>(edit tallies: Map<Text, Int>, rules: [Rule<S>], fired: [Size]) {
   proved require fired.size == rules.size
+
+  claim tallies.values().sum() == (old tallies).values().sum() + fired.sum()
+  claim every name: Text {
+    tallies.has(name) == ((old tallies).has(name) or rules.any(rule => rule.name == name))
+      and (tallies.get(name) else 0)
+        == ((old tallies).get(name) else 0) + fired_as(name, rules, fired, fired.size)
+  }
 
   for at, rule in rules {
     invariant tallies.values().sum() == (old tallies).values().sum() + fired[..at].sum()
@@ -156,6 +181,35 @@ pub spec fn Run.has_setup_of(self, other: Run<S, G, R>) -> Bool {
     and identical(@board.rules, other.board.rules)
     and identical(@grouping, other.grouping)
     and identical(@carried, other.carried)
+}
+
+// This run is what a change at this instant makes of the other, apart from its rules and states.
+pub spec fn Run.is_change_of(self, before: Run<S, G, R>, now: Instant) -> Bool {
+  identical(@board.lattice, before.board.lattice)
+    and identical(@grouping, before.grouping)
+    and @has_tallies_of(before)
+    and @has_wait_after(before, now)
+}
+
+// Nothing more is counted, no tally is lost, and the only new names are those of the rules.
+spec fn Run.has_tallies_of(self, before: Run<S, G, R>) -> Bool {
+  @event_count == before.event_count and every name: Text {
+    @tally(name) == before.tally(name)
+      and @has_tally(name)
+        == (before.has_tally(name) or @board.rules.any(rule => rule.name == name))
+  }
+}
+
+// The wait goes on if the total rate is the same. Otherwise it ends now, and no number is taken if
+// the total is 0. This can't say which new wait is drawn, since a user's release may prove it again
+// for a source that uses a port.
+spec fn Run.has_wait_after(self, before: Run<S, G, R>, now: Instant) -> Bool {
+  spec total = @board.trees.sum(tree => tree.total)
+  if total == before.board.trees.sum(tree => tree.total) {
+    identical((@latest, @next, @source), (before.latest, before.next, before.source))
+  } else {
+    identical(@latest, now) and if total == 0 { identical(@source, before.source) }
+  }
 }
 
 // A rule has this name, or one had it earlier.

@@ -13,7 +13,7 @@ stet new . tool empty
 stet add "$package" local/kinetic
 
 cat > src/main.stet <<'END'
-import local/kinetic { Lattice, Pair, Rate, Rule, Site, Source, fixed }
+import local/kinetic { Change, Lattice, Pair, Rate, Rule, Site, Source, fixed }
 import random
 
 // Takes its numbers from the operating system.
@@ -87,6 +87,20 @@ fn cross<S: Owned + Copy + Equal, R: Owned + Copy + Source>(full: S, empty: S, t
     and simulation.candidates().is_empty()
 
   if not is_right { panic("it should have moved once, and frozen") }
+
+  // Each kind of change. Whatever the numbers, `full` is put back, and crosses once more.
+  changes: List<(F64, Change<S>)> = [
+    (2.0, :replace_rules([Rule.convert("never", full, empty, never_happens)])),
+    (2.0, :set_states([(0, full), (1, empty)])),
+    (3.0, :replace_rule(0, Rule.hop("again", empty, ahead))),
+  ]
+
+  later = simulation.run_schedule(changes, [2.0, 4.0])
+  has_crossed_again = later[0].states == [full, empty]
+    and later[1].states == [empty, full]
+    and later[1].tallies.into_list() == [("move", 1), ("never", 0), ("again", 1)]
+
+  if not has_crossed_again { panic("it should have moved once more") }
 }
 
 fn main() {
@@ -97,7 +111,7 @@ fn main() {
 
   cross(0.5, 0.0, Entropy {})
   cross(Set<Text>.of(["Ann"]), Set<Text>(), random.new(1))
-  cross(Tracer { kind: 1, tag: 7 }, Tracer { kind: 0, tag: 8 }, Script { numbers: [1, 2, 3] })
+  cross(Tracer { kind: 1, tag: 7 }, Tracer { kind: 0, tag: 8 }, Script { numbers: [1, 2, 3, 4, 5, 6] })
   with Dice = Shaker { rng: random.new(1) } { cross<Int?, Rolls>(some(1), none, Rolls {}) }
 }
 END
