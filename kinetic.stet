@@ -5,7 +5,7 @@ pub module
 import random
 import ./src/board { Board, are_set, are_sites, has_no_events, has_states, is_outcome, is_possible }
 import ./src/chance
-import ./src/conditions { check_changes, check_position, check_sites }
+import ./src/conditions { are_possible, check_changes, check_position, check_sites, rules_after }
 import ./src/directions
 import ./src/instant { Instant }
 import ./src/lattice
@@ -293,12 +293,33 @@ pub fn Simulation.run_schedule(
   changes: [(F64, Change<S>)],
   times: [F64],
 ) -> List<Snapshot<S, G>> fails BadTime | BadChange {
+  spec are_times_good =
+    are_in_order(old @time, changes.map(timed => timed.0)) and are_in_order(old @time, times)
+
+  claim (fails BadTime) == not are_times_good
+  claim succeeds
+    == (are_times_good
+      and are_possible(changes, old @run.board.sites.size, old @run.board.rules.size))
+
+  claim if fails { identical(self, old self) }
+  claim if succeeds {
+    result.size == times.size and every at, time in times { result[at].time == time }
+  }
+
   check_times(changes.map(timed => timed.0), @time)
   check_times(times, @time)
   check_changes(changes, @run.board.sites.size, @run.board.rules.size)
 
   var made: Size = 0, snapshots = List<Snapshot<S, G>>()
   while made < changes.size or snapshots.size < times.size {
+    invariant made <= changes.size and snapshots.size <= times.size
+    invariant if made > 0 { changes[made - 1].0 <= @time }
+    invariant if made < changes.size { @time <= changes[made].0 }
+    invariant if snapshots.size < times.size { @time <= times[snapshots.size] }
+    invariant every at, snapshot in snapshots { snapshot.time == times[at] }
+    invariant @run.board.sites.size == old @run.board.sites.size
+    invariant @run.board.rules.size == rules_after(changes, made, old @run.board.rules.size)
+
     is_change_next = made < changes.size
       and (snapshots.size == times.size or changes[made].0 <= times[snapshots.size])
 
@@ -308,6 +329,8 @@ pub fn Simulation.run_schedule(
     if made == 0 or changes[made - 1].0 < time { @run_until(time) }
 
     if is_change_next {
+      // So the panic can't be reached.
+      prove changes[made].1.fits(@run.board.sites.size, @run.board.rules.size)
       @make(changes[made].1) catch _ { panic("the changes were checked") }
       made += 1
     } else {
@@ -319,6 +342,9 @@ pub fn Simulation.run_schedule(
 }
 
 fn Simulation.make(edit self, change: Change<S>) fails BadPosition | BadSite {
+  claim succeeds == change.fits(old @run.board.sites.size, old @run.board.rules.size)
+  claim if succeeds { @is_change_of(old self) }
+
   match change {
     :replace_rules(rules) => @replace_rules(rules)
     :replace_rule(position, rule) => @replace_rule(position, rule)

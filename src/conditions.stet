@@ -58,8 +58,15 @@ BadChange is Shown {
 // Checks a schedule's changes, for a run that has this many sites, and starts with this many rules.
 pub fn check_changes<S: Owned>(changes: [(F64, Change<S>)], sites: Size, rules: Size)
     fails BadChange {
+  claim succeeds == are_possible(changes, sites, rules)
+
   var rule_count = rules
   for index, (_, change) in changes {
+    invariant rule_count == rules_after(changes, index, rules)
+    invariant every done in 0..index {
+      changes[done].1.fits(sites, rules_after(changes, done, rules))
+    }
+
     match change {
       :replace_rules(new_rules) => rule_count = new_rules.size
       :replace_rule(position, _) => check_position(position, rule_count) catch e {
@@ -70,4 +77,28 @@ pub fn check_changes<S: Owned>(changes: [(F64, Change<S>)], sites: Size, rules: 
       }
     }
   }
+}
+
+// The claims above are written in terms of these definitions.
+
+// Each change's sites, or its position, will exist when its turn comes.
+pub spec fn are_possible<S: Owned>(changes: [(F64, Change<S>)], sites: Int, rules: Int) -> Bool {
+  every index, timed in changes { timed.1.fits(sites, rules_after(changes, index, rules)) }
+}
+
+pub spec fn Change.fits(self, sites: Int, rules: Int) -> Bool {
+  match self {
+    :replace_rules(_) => true
+    :replace_rule(position, _) => 0 <= position < rules
+    :set_states(states) => are_sites(states, sites)
+  }
+}
+
+// How many rules there are after the first `count` changes, if there were this many before.
+pub spec fn rules_after<S: Owned>(changes: [(F64, Change<S>)], count: Int, rules: Int) -> Int {
+  require count <= changes.size
+
+  if count <= 0 { return rules }
+  if changes[count - 1].1 is :replace_rules(new_rules) { return new_rules.size }
+  rules_after(changes, count - 1, rules)
 }
