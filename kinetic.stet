@@ -306,19 +306,52 @@ pub fn Simulation.run_schedule(
     result.size == times.size and every at, time in times { result[at].time == time }
   }
 
+  claim if succeeds { @is_at_end_of(old self, changes, times) }
+
+  // Each snapshot, and the end, are what making the changes by hand would give, with no other
+  // snapshots on the way.
+  claim if succeeds and (old self).is_on_course() {
+    every at, time in times { (old self).gives_by_hand(changes, time, result[at]) }
+  }
+
+  claim if succeeds and (old self).is_on_course() and changes.size + times.size > 0 {
+    if (old self).by_hand(changes, changes.size, @time) is some(then) { identical(self, then) }
+  }
+
   check_times(changes.map(timed => timed.0), @time)
   check_times(times, @time)
   check_changes(changes, @run.board.sites.size, @run.board.rules.size)
 
+  // This says that the changes are in order without the `map`, which makes the proof much quicker.
+  prove every at, timed in changes {
+    timed.0.is_finite() and timed.0 >= if at == 0 { @time } else { changes[at - 1].0 }
+  }
+
   var made: Size = 0, snapshots = List<Snapshot<S, G>>()
   while made < changes.size or snapshots.size < times.size {
     invariant made <= changes.size and snapshots.size <= times.size
-    invariant if made > 0 { changes[made - 1].0 <= @time }
+    invariant @is_at_end_of(old self, changes[..made], times[..snapshots.size])
     invariant if made < changes.size { @time <= changes[made].0 }
     invariant if snapshots.size < times.size { @time <= times[snapshots.size] }
     invariant every at, snapshot in snapshots { snapshot.time == times[at] }
     invariant @run.board.sites.size == old @run.board.sites.size
     invariant @run.board.rules.size == rules_after(changes, made, old @run.board.rules.size)
+
+    // Since the latest change, it has at most run on, which the snapshots can't have altered.
+    invariant if (old self).is_on_course()
+        and (old self).after_changes(changes, made) is some(base) {
+      spec has_run_on = if made == 0 { snapshots.size > 0 } else { changes[made - 1].0 < @time }
+      base.is_on_course()
+        and if has_run_on {
+          @is_paused_at(base, @time) and base.time <= @time
+        } else {
+          identical(self, base)
+        }
+    }
+
+    invariant if (old self).is_on_course() {
+      every at, snapshot in snapshots { (old self).gives_by_hand(changes, times[at], snapshot) }
+    }
 
     is_change_next = made < changes.size
       and (snapshots.size == times.size or changes[made].0 <= times[snapshots.size])
@@ -327,6 +360,10 @@ pub fn Simulation.run_schedule(
     // its event has to come after the other changes and the snapshots at that time.
     time = if is_change_next { changes[made].0 } else { times[snapshots.size] }
     if made == 0 or changes[made - 1].0 < time { @run_until(time) }
+    prove @time == time
+    prove if (old self).is_on_course() and (old self).by_hand(changes, made, time) is some(then) {
+      identical(then, self)
+    }
 
     if is_change_next {
       // So the panic can't be reached.
@@ -344,6 +381,7 @@ pub fn Simulation.run_schedule(
 fn Simulation.make(edit self, change: Change<S>) fails BadPosition | BadSite {
   claim succeeds == change.fits(old @run.board.sites.size, old @run.board.rules.size)
   claim if succeeds { @is_change_of(old self) }
+  claim if succeeds and changed(old self, change) is some(then) { identical(self, then) }
 
   match change {
     :replace_rules(rules) => @replace_rules(rules)
@@ -525,6 +563,66 @@ spec fn is_snapshot_of<S: Owned + Copy + Equal, G: Owned + Copy + Key, R: Owned 
     and identical(snapshot.time_in_states, simulation.time_in_states())
 }
 
+// The clock is at the latest time in either list. If both are empty, nothing has happened.
+spec fn Simulation.is_at_end_of(
+  self,
+  before: Simulation<S, G, R>,
+  changes: [(F64, Change<S>)],
+  times: [F64],
+) -> Bool {
+  match (changes.last(), times.last()) {
+    (none, none) => identical(self, before)
+    (some(timed), none) => @time == timed.0
+    (none, some(time)) => @time == time
+    (some(timed), some(time)) => @time == if time < timed.0 { timed.0 } else { time }
+  }
+}
+
+// What making the first `count` changes by hand, and then running to this time, leads to.
+spec fn Simulation.by_hand(
+  self,
+  changes: [(F64, Change<S>)],
+  count: Int,
+  time: F64,
+) -> Simulation<S, G, R>? {
+  require 0 <= count <= changes.size
+
+  (try @after_changes(changes, count)).run_on(changes[..count], time)
+}
+
+// What running to each of the first `count` changes in turn, and making it, leads to.
+spec fn Simulation.after_changes(
+  self,
+  changes: [(F64, Change<S>)],
+  count: Int,
+) -> Simulation<S, G, R>? {
+  require 0 <= count <= changes.size
+
+  if count == 0 { return self }
+  (time, change) = changes[count - 1]
+  before = try @after_changes(changes, count - 1)
+  changed(try before.run_on(changes[..count - 1], time), change)
+}
+
+// Runs to this time, unless the last change was made at it.
+spec fn Simulation.run_on(self, made: [(F64, Change<S>)], time: F64) -> Simulation<S, G, R>? {
+  if made.size == 0 or made[made.size - 1].0 < time { paused(self, time) } else { self }
+}
+
+// The snapshot is the one that's taken by hand at this time, after just the changes that are due.
+spec fn Simulation.gives_by_hand(
+  self,
+  changes: [(F64, Change<S>)],
+  time: F64,
+  snapshot: Snapshot<S, G>,
+) -> Bool {
+  any count in 0..=changes.size {
+    (count == 0 or changes[count - 1].0 <= time)
+      and (count == changes.size or time < changes[count].0)
+      and if @by_hand(changes, count, time) is some(then) { is_snapshot_of(snapshot, then) }
+  }
+}
+
 // A claim can't call a method that edits, so it calls this. It's none if the time is refused.
 fn paused<S: Owned + Copy + Equal, G: Owned + Copy + Key, R: Owned + Copy + Source>(
   simulation: Simulation<S, G, R>,
@@ -535,5 +633,20 @@ fn paused<S: Owned + Copy + Equal, G: Owned + Copy + Key, R: Owned + Copy + Sour
 
   var after = simulation
   after.run_until(time) catch _ { return none }
+  after
+}
+
+// Like `paused`, for the call that makes this change by hand.
+fn changed<S: Owned + Copy + Equal, G: Owned + Copy + Key, R: Owned + Copy + Source>(
+  simulation: Simulation<S, G, R>,
+  change: Change<S>,
+) -> Simulation<S, G, R>? {
+  var after = simulation
+  match change {
+    :replace_rules(rules) => after.replace_rules(rules)
+    :replace_rule(position, rule) => after.replace_rule(position, rule) catch _ { return none }
+    :set_states(states) => after.set_states(states) catch _ { return none }
+  }
+
   after
 }
