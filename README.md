@@ -98,11 +98,79 @@ The source is a `random.Rng`, or a type of yours that `is kinetic.Source`. All 6
 
 An event's cost grows with the number of rules and of links near it, and with the logarithm of the lattice's size. For one swap rule on a square grid, bench/main.stet measured about 1 microsecond an event with 4,000 sites, and 5 with a million, which took about 340 MB. `count` reads every neighbor, so a rule on pairs that calls it is slow near a hub: about 1 ms an event with 5,000 neighbors, and 100 ms with 50,000.
 
+## Changing the conditions
+
+A change takes effect at the clock's present time, whether the lattice is running or frozen. The lattice and the grouping stay. A site or a position that doesn't exist is refused, with a `BadSite` or a `BadPosition` that names it, and nothing changes.
+
+| Call | What it does |
+|-|-|
+| `replace_rules(rules)` | Replaces all the rules, with a list of any length. |
+| `replace_rule(position, rule)` | Replaces one rule, and looks up no other rule's rates. |
+| `set_states([(site, state)])` | Sets these sites all at once, and only looks up the rates that can see them. If a site is listed twice, the last one wins, and no rule or total ever sees the other. |
+| `run_schedule(changes, times)` | Makes each `(time, change)`, takes a snapshot at each of `times`, and returns the snapshots. A `Change` is one of the three calls above. |
+
+This program deposits a film, closes the shutter, and anneals it. The islands merge and grow rounder, so their atoms have fewer bare edges:
+
+```stet
+import local/kinetic { Change, Lattice, Pair, Rate, Rule, fixed }
+import random
+
+type Spot = bare | atom
+
+// Each atom that it touches slows an atom by this factor, which is smaller in a warmer film.
+fn hop_rate(pair: Pair<Spot>, bond: Int) -> Rate { 10_000 / bond.pow(pair.from.count(:atom)) }
+
+fn hop(bond: Int) -> Rule<Spot> { Rule.hop("hop", :bare, hop_rate(_, bond)) }
+
+fn main() {
+  surface = Lattice.grid([:wrapped(32), :wrapped(32)])
+  land = Rule.convert("land", Spot.bare, Spot.atom, fixed(_, 1))
+  bare = List.filled(surface.size, Spot.bare)
+  var film = kinetic.start(surface, bare, [land, hop(1000)], random.new(42))
+
+  stages: List<(F64, Change<Spot>)> = [
+    (0.3, :replace_rules([hop(1000)])),  // Close the shutter.
+    (1.0, :replace_rule(0, hop(10))),    // Warm the film.
+    (2.0, :replace_rule(0, hop(30))),    // Cool it in stages.
+    (3.0, :replace_rule(0, hop(1000))),
+  ]
+
+  for snapshot in film.run_schedule(stages, [0.3, 1.0, 4.0]) {
+    var edges = 0
+    for site, spot in snapshot.states {
+      if spot == :atom {
+        edges += surface.neighbors(site).count(to => snapshot.states[to] == :bare)
+      }
+    }
+
+    Console.print("time {snapshot.time}: {snapshot.tallies["land"]} atoms, {edges} bare edges")
+  }
+}
+```
+
+```text
+time 0.3: 272 atoms, 404 bare edges
+time 1: 272 atoms, 316 bare edges
+time 4: 272 atoms, 138 bare edges
+```
+
+Each of a schedule's lists has to be in order, and either may be empty. It runs to the latest time in either. At a shared time, the events that are due come first, then the changes as listed, and then the snapshots. That's just what you'd get by calling `run_until` once for each time, and then making its changes and taking its snapshots by hand. It's all checked before anything runs. A bad time gives a `BadTime`, and a bad site or position gives a `BadChange`, whose `index` says which change it was, counting from 0.
+
+A change isn't an event, so it's neither counted nor tallied. Tallies carry on by name, in the order that the names first appeared, and one that's dropped keeps its count. Events and candidates give a rule's position in the list that's then in force. A site's time goes to its old state up to the change, and to its new one afterward.
+
+| If a change leaves the total rate | The next event | Numbers taken |
+|-|-|-|
+| the same | keeps its time, and is picked under the new conditions. A frozen lattice keeps the time that it froze. | none |
+| different, and above 0 | comes after a new wait, counted from the change. That wakes a frozen lattice. | one |
+| different, and 0 | There's none, and the lattice is frozen since the change. | none |
+
+Several changes at one time each follow that table in turn. Setting a site costs about as much as an event. Replacing a rule scans the lattice for it, which took about 20 ms for a rule on a million sites, and 100 ms for one on their pairs.
+
 ## What's proved
 
-These hold for any lattice and any rate functions, in calls that don't panic. The code is generic, and the proofs are checked with Int and a few other types of state. Those about pauses and `snapshots_at` are for a source that uses no ports, such as a `random.Rng`.
+These hold for any lattice and any rate functions, in calls that don't panic. The code is generic, and the proofs are checked with Int and a few other types of state. Those about pauses, `snapshots_at` and `run_schedule` are for a source that uses no ports, such as a `random.Rng`.
 
-- A simulation starts at time 0 with just the lattice, states and rules that you gave, and keeps that lattice and those rules. `state`, `states` and `Site.count` go by the same states that the rules see.
+- A simulation starts at time 0 with just the lattice, states and rules that you gave, and keeps that lattice, and those rules until you replace them. `state`, `states` and `Site.count` go by the same states that the rules see.
 - From `Lattice.new` or `Lattice.from_slots`, each site has just the neighbors that you gave, in order, and each one's direction is its position or the number of its slot. A lattice is refused exactly when it has a bad neighbor.
 - A pair has its neighbor's direction and position. `Site.neighbor` is the present state of the neighbor in that direction, and is none exactly when there's no such neighbor. Which neighbor a grid puts in each direction is only tested.
 - The listed events are just those that the rules allow on the present states, with the rates that they give, and the total rate is their sum.
@@ -110,17 +178,23 @@ These hold for any lattice and any rate functions, in calls that don't panic. Th
 - Events are picked by lottery, and each holds exactly as many tickets as its rate. Drawing the ticket is only tested.
 - Looking up the rate of a conversion, a hop, a swap or a reaction doesn't call its rate function if the rule doesn't apply to those states. That a simulation calls it in no other way is only tested.
 - Firing an event only looks up new rates for its own sites, the sites that list those as neighbors, and the pairs with one of them at either end. That the rest of a step looks up none is only tested.
-- However often you pause or take snapshots, the run is exactly where the same number of plain steps would have put it. `run_until` stops between the last event that's due and the next.
+- However often you pause or take snapshots, the run is exactly where the same number of plain steps would have put it, from its start or its latest change. `run_until` stops between the last event that's due and the next.
 - A snapshot holds just what `time`, `status`, `states`, `tallies`, `populations` and `time_in_states` return at that moment. Each one from `snapshots_at` is the one that running straight to its time would give.
 - A time is refused exactly when it isn't finite, or is before the clock or the time listed before it, and then nothing has run.
 - A lattice is reported as frozen exactly when no event is possible.
 - Each event is tallied once, under the name of its rule, and the tallies add up to `event_count`. Each population is the number of sites that are now in that state or group. The time spent in each is only tested.
+- A change leaves just the rules and states that you asked for, and is refused exactly when a site or the position doesn't exist, and then nothing changes. It keeps the clock, the event count and every tally, and any new name starts at 0. All that's said here of events, populations and freezing holds after it too.
+- A change that leaves the total rate the same keeps the next event's time, or the time that the lattice froze, and leaves the simulation's source as it was. One that freezes the lattice leaves the source as it was too. The new wait after any other change, and the time that a change freezes it at, are only tested.
+- Refreshing after `replace_rule` only asks the new rule for rates, and after `set_states` only asks about the sites that can see a listed one, and their pairs. That the rest of those calls look up none is only tested.
+- A schedule is refused exactly when a time is bad, or a site or a position won't exist when its turn comes, and then nothing has run. Otherwise it ends at its latest time, just as making its changes by hand would, whatever snapshots it takes. Each snapshot is the one that making the changes that are due, and running straight to its time, would give.
 
 ## What's only tested
 
-- Drawing the ticket and the wait from your random numbers, the clock's arithmetic, time in states, which states are listed, and the order of `candidates`. Runs are compared, event for event, with a slow model that rescans the lattice. They include pauses, and rates up to 2^62. Others are compared with exact results for a lattice gas, an exclusion process and the voter model.
-- That pauses and snapshots don't change a run whose source uses a port. Drawn mixes of pauses, snapshots and other calls have to end as plain steps do, and take just as many numbers from the port.
-- That a step looks up each affected rate just once, and costs far less than a scan. The lookups are counted on a running simulation, and a script times a million sites.
+- Drawing the ticket and the wait from your random numbers, the clock's arithmetic, time in states, which states are listed, and the order of `candidates` and `tallies`. Runs are compared, event for event, with a slow model that rescans the lattice. They include pauses, all three changes, and rates up to 2^62. Others are compared with exact results for a lattice gas, an exclusion process and the voter model.
+- That pauses and snapshots don't change a run whose source uses a port. Drawn mixes of pauses, snapshots and other calls have to end as plain steps do, and take just as many numbers from the port. So do snapshots in a schedule, compared with one that takes none.
+- That a change to the same rules or states leaves a run as it was, to the last bit, and that no rule or group sees a state that's overwritten in the same list.
+- Which site, position or change an error names, and how many numbers a change takes from a port.
+- That a step looks up each affected rate just once, and costs far less than a scan. The lookups are counted on a running simulation, and a script times a million sites. The same goes for `set_states`.
 - That `becomes` is only asked where the rate is above 0.
 - `Lattice.grid` and `fixed`. The neighbors and directions of drawn grids are compared with their sites' coordinates.
 - That another project can add the package, and prove and run it with its own states and sources, including ones that use ports.
