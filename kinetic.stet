@@ -381,6 +381,10 @@ pub fn Simulation.run_schedule(
 fn Simulation.make(edit self, change: Change<S>) fails BadPosition | BadSite {
   claim succeeds == change.fits(old @run.board.sites.size, old @run.board.rules.size)
   claim if succeeds { @is_change_of(old self) }
+  claim @run.board.sites.size == old @run.board.sites.size
+  claim @run.board.rules.size
+    == if change is :replace_rules(rules) { rules.size } else { old @run.board.rules.size }
+
   claim if succeeds and changed(old self, change) is some(then) { identical(self, then) }
 
   match change {
