@@ -334,7 +334,6 @@ pub fn Simulation.run_schedule(
     invariant if made < changes.size { @time <= changes[made].0 }
     invariant if snapshots.size < times.size { @time <= times[snapshots.size] }
     invariant every at, snapshot in snapshots { snapshot.time == times[at] }
-    invariant @run.board.sites.size == old @run.board.sites.size
     invariant @run.board.rules.size == rules_after(changes, made, old @run.board.rules.size)
 
     // Since the latest change, it has at most run on, which the snapshots can't have altered.

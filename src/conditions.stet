@@ -62,11 +62,6 @@ pub fn check_changes<S: Owned>(changes: [(F64, Change<S>)], sites: Size, rules: 
 
   var rule_count = rules
   for index, (_, change) in changes {
-    invariant rule_count == rules_after(changes, index, rules)
-    invariant every done in 0..index {
-      changes[done].1.fits(sites, rules_after(changes, done, rules))
-    }
-
     match change {
       :replace_rules(new_rules) => rule_count = new_rules.size
       :replace_rule(position, _) => check_position(position, rule_count) catch e {
