@@ -85,7 +85,7 @@ To test a rate function on a Site that you build by hand, give it `directions: D
 | `start(lattice, states, rules, source)` | Starts at time 0. The simulation keeps its own copy of the source, so give each run a different one, such as `random.stream(seed, run)`. |
 | `start_grouped(lattice, states, rules, source, group_of)` | The same, but counts sites and time by `group_of(state)`. Use it for states that can't be a Map's keys, such as floats, or that rarely repeat. |
 | `step()` | Fires the next event, and returns `:fired(event)` or `:frozen`. |
-| `run_until(time)` | Fires every event up to and including that time. |
+| `run_until(time)` | Fires every event up to and including that time, unless a change at that very time started its wait. |
 | `snapshots_at(times)` | Runs to each time, and returns a snapshot of each. The times have to be in order. |
 | `snapshot()` | Returns the time, status, states, tallies, populations and time in states. |
 | `time`, `next_event_time()`, `status()` | The clock, the time of the next event, and `:running` or `:frozen(since)`. |
@@ -154,7 +154,7 @@ time 1: 272 atoms, 316 bare edges
 time 4: 272 atoms, 138 bare edges
 ```
 
-Each of a schedule's lists has to be in order, and either may be empty. It runs to the latest time in either. At a shared time, the events that are due come first, then the changes as listed, and then the snapshots. That's just what you'd get by calling `run_until` once for each time, and then making its changes and taking its snapshots by hand. It's all checked before anything runs. A bad time gives a `BadTime`, and a bad site or position gives a `BadChange`, whose `index` says which change it was, counting from 0.
+Each of a schedule's lists has to be in order, and either may be empty. It runs to the latest time in either. At a shared time, the events that are due come first, then the changes as listed, and then the snapshots. That's just what you'd get by calling `run_until` for each time, and then making its changes and taking its snapshots by hand. It's all checked before anything runs. A bad time gives a `BadTime`, and a bad site or position gives a `BadChange`, whose `index` says which change it was, counting from 0.
 
 A change isn't an event, so it's neither counted nor tallied. Tallies carry on by name, in the order that the names first appeared, and one that's dropped keeps its count. Events and candidates give a rule's position in the list that's then in force. A site's time goes to its old state up to the change, and to its new one afterward.
 
@@ -164,7 +164,9 @@ A change isn't an event, so it's neither counted nor tallied. Tallies carry on b
 | different, and above 0 | comes after a new wait, counted from the change. That wakes a frozen lattice. | one |
 | different, and 0 | There's none, and the lattice is frozen since the change. | none |
 
-Several changes at one time each follow that table in turn. Setting a site costs about as much as an event. Replacing a rule scans the lattice for it, which took about 20 ms for a rule on a million sites, and 100 ms for one on their pairs.
+Several changes at one time each follow that table in turn. A new wait may be too short to move the clock, such as 1e-18 at time 1. Its event still isn't due at the change's own time, so running to that time again doesn't fire it. A step does, and so does running to any later time.
+
+Setting a site costs about as much as an event. Replacing a rule scans the lattice for it, which took about 20 ms for a rule on a million sites, and 100 ms for one on their pairs.
 
 ## What's proved
 

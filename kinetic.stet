@@ -167,7 +167,7 @@ pub fn Simulation.step(edit self) -> Step {
 }
 
 // Fires every event up to and including this time, and stops the clock there, even if the lattice
-// froze earlier.
+// froze earlier. But a wait that a change started at this very time goes on, however short it is.
 pub fn Simulation.run_until(edit self, time: F64) fails BadTime {
   claim succeeds == (time.is_finite() and time >= old @time)
   claim if fails { identical(self, old self) } else { @is_paused_at(old self, time) }
@@ -339,9 +339,8 @@ pub fn Simulation.run_schedule(
     // Since the latest change, it has at most run on, which the snapshots can't have altered.
     invariant if (old self).is_on_course()
         and (old self).after_changes(changes, made) is some(base) {
-      spec has_run_on = if made == 0 { snapshots.size > 0 } else { changes[made - 1].0 < @time }
       base.is_on_course()
-        and if has_run_on {
+        and if made + snapshots.size > 0 {
           @is_paused_at(base, @time) and base.time <= @time
         } else {
           identical(self, base)
@@ -355,10 +354,8 @@ pub fn Simulation.run_schedule(
     is_change_next = made < changes.size
       and (snapshots.size == times.size or changes[made].0 <= times[snapshots.size])
 
-    // It doesn't run to a change's time again. A new wait may be too short to move the clock, and
-    // its event has to come after the other changes and the snapshots at that time.
     time = if is_change_next { changes[made].0 } else { times[snapshots.size] }
-    if made == 0 or changes[made - 1].0 < time { @run_until(time) }
+    @run_until(time)
     prove @time == time
     prove if (old self).is_on_course() and (old self).by_hand(changes, made, time) is some(then) {
       identical(then, self)
@@ -525,7 +522,7 @@ spec fn is_by_the_rules<S: Owned + Copy + Equal>(
 spec fn Simulation.is_paused_at(self, before: Simulation<S, G, R>, time: F64) -> Bool {
   identical(@time, time)
     and identical(@origin, before.origin)
-    and not (@run.next is some(next) and next.time <= time)
+    and not @run.is_due_by(time)
     and (identical(@run, before.run) or @run.latest.time <= time)
     and if before.is_on_course() {
       @is_on_course() and are_due(@origin, before.run.event_count, @run.event_count, time)
@@ -540,9 +537,7 @@ spec fn are_due<S: Owned + Copy + Equal, G: Owned + Copy + Key, R: Owned + Copy 
   time: F64,
 ) -> Bool {
   first <= end and every count in first..end {
-    origin.after_steps(count - origin.event_count) is some(run)
-      and run.next is some(next)
-      and next.time <= time
+    origin.after_steps(count - origin.event_count) is some(run) and run.is_due_by(time)
   }
 }
 
@@ -590,7 +585,7 @@ spec fn Simulation.by_hand(
 ) -> Simulation<S, G, R>? {
   require 0 <= count <= changes.size
 
-  (try @after_changes(changes, count)).run_on(changes[..count], time)
+  paused(try @after_changes(changes, count), time)
 }
 
 // What running to each of the first `count` changes in turn, and making it, leads to.
@@ -604,12 +599,7 @@ spec fn Simulation.after_changes(
   if count == 0 { return self }
   (time, change) = changes[count - 1]
   before = try @after_changes(changes, count - 1)
-  changed(try before.run_on(changes[..count - 1], time), change)
-}
-
-// Runs to this time, unless the last change was made at it.
-spec fn Simulation.run_on(self, made: [(F64, Change<S>)], time: F64) -> Simulation<S, G, R>? {
-  if made.size == 0 or made[made.size - 1].0 < time { paused(self, time) } else { self }
+  changed(try paused(before, time), change)
 }
 
 // The snapshot is the one that's taken by hand at this time, after just the changes that are due.

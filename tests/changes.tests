@@ -247,6 +247,68 @@ test "a change just after an event is made at that event's own instant" {
   expect 0.96e-14 < simulation.time_in_states()[2] < 1.04e-14
 }
 
+// At time 1, a change starts a wait that's too short to move the clock.
+fn hurried(sites: Size) -> Simulation<Int, Int, Draws> {
+  var simulation = apart(sites, [])
+  simulation.run_until(1.0)
+  simulation.replace_rules([convert("grow", 0, 1, rate: 1 << 62)])
+  simulation
+}
+
+test "an event isn't due at the time of the change that started its wait" {
+  var simulation = hurried(1)
+  match each("pause", "snapshots", "schedule") {
+    "pause" => simulation.run_until(1.0)
+    "snapshots" => _ = simulation.snapshots_at([1.0, 1.0])
+    else => _ = simulation.run_schedule([(1.0, :set_states([]))], [1.0])
+  }
+
+  expect simulation.states() == [0] and simulation.event_count() == 0
+  expect simulation.next_event_time() == 1.0
+
+  var called_off = copy simulation
+  called_off.replace_rules([])
+  called_off.run_until(1.5)
+  expect called_off.states() == [0]
+
+  simulation.run_until(each(1.5, 1.0 + F64.epsilon()))
+  expect simulation.states() == [1] and simulation.status() == :frozen(1.0)
+}
+
+test "each kind of change can start a wait that isn't due, even at an event's own time" {
+  var simulation = apart(1, [convert("grow", 0, 1), convert("fade", 2, 3, rate: 1 << 62)])
+  _ = simulation.step()
+  match each("rules", "rule", "states") {
+    "rules" => simulation.replace_rules([convert("fade", 1, 3, rate: 1 << 62)])
+    "rule" => simulation.replace_rule(1, convert("fade", 1, 3, rate: 1 << 62))
+    else => simulation.set_states([(0, 2)])
+  }
+
+  simulation.run_until(simulation.time)
+  expect simulation.event_count() == 1 and simulation.next_event_time() == simulation.time
+}
+
+test "a step fires an event that isn't due, and those that follow it at that time are due" {
+  var simulation = hurried(3)
+  expect simulation.step() is :fired(event) and event.time == 1.0
+
+  simulation.run_until(1.0)
+  expect simulation.states() == [1, 1, 1]
+}
+
+test "a change that keeps the total rate doesn't alter whether the next event is due" {
+  fade = convert("fade", 0, 2, rate: 1 << 62)
+  var simulation = hurried(2)
+  simulation.replace_rules([fade])
+  simulation.run_until(1.0)
+  expect simulation.states() == [0, 0]
+
+  _ = simulation.step()
+  simulation.replace_rules([fade])
+  simulation.run_until(1.0)
+  expect simulation.states() == [2, 2]
+}
+
 type Spot = bare | atom
 
 fn hop_rate(pair: Pair<Spot>) -> Rate {

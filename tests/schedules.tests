@@ -105,16 +105,18 @@ type Tick = Int where 0 <= it <= 8
 type Digit = Int where 0 <= it <= 3
 type Edit = rules(Digit) | rule(Digit, Digit) | state(Digit, Digit)
 
-fn Edit.change(self) -> Change<Int> {
+fn Edit.change(self, speed: Rate) -> Change<Int> {
   match self {
-    :rules(count) => :replace_rules(List.filled_by(count + 1, at => cycle(at, 2)))
-    :rule(position, rate) => :replace_rule(position - 1, cycle(position, rate))
+    :rules(count) => :replace_rules(List.filled_by(count + 1, at => cycle(at, 2, speed)))
+    :rule(position, rate) => :replace_rule(position - 1, cycle(position, rate, speed))
     :state(site, state) => :set_states([(site, state)])
   }
 }
 
-fn cycle(from: Int, rate: Rate) -> Rule<Int> {
-  Rule.convert("from {from}", from, (from + 1) % 3, fixed(_, rate))
+// No rule leads to 3, so sites can leave it at any speed, and a run still has few events.
+fn cycle(from: Int, rate: Rate, speed: Rate = 1) -> Rule<Int> {
+  scaled = if from == 3 { rate * speed } else { rate }
+  Rule.convert("from {from}", from, (from + 1) % 3, fixed(_, scaled))
 }
 
 // Returns false if the change is refused.
@@ -131,24 +133,30 @@ fn make_by_hand(edit simulation: Simulation<Int, Int>, change: Change<Int>) -> B
 }
 
 // The times are whole numbers, so that many are shared. A change that's refused by hand has to be
-// refused at the end of the schedule so far, and is then left out.
+// refused at the end of the schedule so far, and is then left out. At the higher speed, a change
+// can start a wait that's too short to move the clock.
 test "a schedule does just what the same calls by hand do" (
   seed: u32,
   edits: List<(Tick, Edit)>,
   ticks: List<Tick>,
+  is_fast: Bool,
+  pauses_again: Bool,
 ) {
+  speed = if is_fast { 1 << 61 } else { 1 }
   var scheduled = apart(3, [cycle(0, 1), cycle(1, 1)], seed)
   var by_hand = copy scheduled
   var changes: Schedule = [], snapshots = List<Snapshot<Int, Int>>()
   for tick in 0..=8 {
     by_hand.run_until(F64(tick))
     for (_, drawn) in edits.filter(timed => timed.0 == tick) {
-      changes.push((F64(tick), drawn.change()))
-      if not make_by_hand(edit by_hand, drawn.change()) {
+      changes.push((F64(tick), drawn.change(speed)))
+      if not make_by_hand(edit by_hand, drawn.change(speed)) {
         expect scheduled.run_schedule(changes, []) fails BadChange(e)
           and e.index == changes.size - 1
         _ = changes.pop()
       }
+
+      if pauses_again { by_hand.run_until(F64(tick)) }
     }
 
     for _ in ticks.filter(other => other == tick) { snapshots.push(by_hand.snapshot()) }
