@@ -62,8 +62,8 @@ pub type Simulation<S: Owned + Copy + Equal, G: Owned + Copy + Key, R: Owned + C
       and identical(@run.grouping, old @run.grouping)
   }
 
-// An event that has fired. `rule` is a position in the list of rules that was then in force, and
-// `neighbor` is the second site of a rule on pairs.
+// An event that has fired, or is about to. `rule` is a position in the list of rules that was then
+// in force, and `neighbor` is the second site of a rule on pairs.
 pub data Event { time: F64, rule: Size, site: Size, neighbor: Size? }
 
 pub type Step = fired(Event) | frozen
@@ -164,6 +164,14 @@ pub fn Simulation.step(edit self) -> Step {
   Candidate { rule, site, neighbor, .. } = @run.step()
   @time = @run.latest.time
   :fired(Event { time: @time, rule, site, neighbor })
+}
+
+// Returns what a step would report, without firing it, or none if the lattice is frozen. It takes
+// the numbers that pick the event early, and holds them, so asking never changes the run.
+pub fn Simulation.next_event(edit self) -> Event? {
+  time = try @next_event_time()
+  Candidate { rule, site, neighbor, .. } = @run.peek()
+  Event { time, rule, site, neighbor }
 }
 
 // Fires every event up to and including this time, and stops the clock there, even if the lattice

@@ -172,6 +172,12 @@ pub fn Board.pick(self, ticket: Weight) -> (Size, Size) {
   (rule, @trees[rule].find(left).0)
 }
 
+// Returns the event that holds this ticket, without firing it.
+pub fn Board.holder_of(self, ticket: Weight) -> Candidate {
+  (rule, place) = @pick(ticket)
+  @candidate_at(rule, place)
+}
+
 // Fires the event that holds this ticket, and refreshes the rates that it may have changed.
 pub fn Board.fire(edit self, ticket: Weight) -> Candidate {
   claim (old self).pick(ticket) is (its_rule, its_place)

@@ -13,6 +13,39 @@ pub random.Rng is Source {
   fn next_bits(edit self) -> u64 { @next() }
 }
 
+// A source whose next ticket can be seen before it's drawn. Looking at a copy of the source
+// wouldn't do, since one that uses a port shares its numbers with its copies. So this holds the
+// numbers that it has seen, and gives them out first, whatever they're then wanted for.
+pub type Lookahead<R: Owned + Source> { source: R, held: Held = :nothing }
+
+type Held = nothing | one(u64) | two(u64, u64)
+
+pub fn Lookahead.new(take source: R) -> Lookahead<R> { Lookahead { source } }
+
+pub Lookahead<R: Owned + Source> is Source {
+  fn next_bits(edit self) -> u64 {
+    match @held {
+      :nothing => @source.next_bits()
+      :one(first) => {
+        @held = :nothing
+        first
+      }
+      :two(first, second) => {
+        @held = :one(second)
+        first
+      }
+    }
+  }
+}
+
+// Returns the ticket that `draw_ticket` would pick, without using up its numbers.
+pub fn Lookahead.peek_ticket(edit self, total: Weight) -> Weight {
+  first = @next_bits()
+  second = @next_bits()
+  @held = :two(first, second)
+  ticket_from(first, second, total)
+}
+
 // Half of a 126-bit number. Two products of these can be added in an i128.
 type Half = i128 where 0 <= it < half_range
 
@@ -26,9 +59,13 @@ pub fn draw_ticket(edit source: any Source, total: Weight) -> Weight {
 
   claim result < total
 
-  high = Half(source.next_bits() >> 1)
-  low = Half(source.next_bits() >> 1)
-  fraction_of(total, high, low)
+  first = source.next_bits()
+  second = source.next_bits()
+  ticket_from(first, second, total)
+}
+
+fn ticket_from(first: u64, second: u64, total: Weight) -> Weight {
+  fraction_of(total, Half(first >> 1), Half(second >> 1))
 }
 
 // Multiplies the total by a fraction of 126 bits, and rounds down.

@@ -40,3 +40,18 @@ test "no number gives a wait of nothing, or of forever" {
   wait = wait_for(each(u64(0), u64.max_value()), each(Weight(1), Weight(1 << 125)))
   expect 0.0 < wait < 37.0
 }
+
+test "a peek shows the next ticket, and the numbers still come in order" (
+  seed: u32,
+  peeks: List<Bool>,
+) {
+  var plain = random.new(seed), source = Lookahead.new(random.new(seed))
+  for should_peek in peeks {
+    if should_peek {
+      var ahead = copy plain
+      expect source.peek_ticket(1 << 125) == draw_ticket(edit ahead, 1 << 125)
+    } else {
+      expect source.next_bits() == plain.next()
+    }
+  }
+}

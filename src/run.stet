@@ -1,8 +1,9 @@
-// A run as it stood just after its latest event or change. Nothing else edits it, so what happens
-// in between, such as a snapshot, can't alter its course.
+// A run as it stood just after its latest event or change. A look at its next event only takes
+// some numbers early. Nothing else edits it, so what happens in between, such as a snapshot, can't
+// alter its course.
 
 import ./board { Board, Candidate, are_set, are_sites, is_outcome, is_possible }
-import ./chance { Source, draw_ticket, draw_wait }
+import ./chance { Lookahead, Source, draw_ticket, draw_wait }
 import ./instant { Instant }
 import ./occupancy { Occupancy }
 import ./rate_tree { Weight }
@@ -22,7 +23,7 @@ pub type Run<S: Owned + Copy + Equal, G: Owned + Copy + Key, R: Owned + Copy + S
   pub readonly event_count: Size,
   pub readonly occupancy: Occupancy<G>,
   pub readonly grouping: Grouping<S, G>,
-  source: R,
+  source: Lookahead<R>,
 }
   claim (@next is none) == (@board.trees.sum(tree => tree.total) == 0)
   claim @fired.size == @board.rules.size and @event_count == @carried.values().sum() + @fired.sum()
@@ -40,7 +41,7 @@ pub fn Run.new(take board: Board<S>, take group_of: fn(S) -> G, take source: R) 
   claim identical(result.board, old board) and result.event_count == 0
   claim result.latest.time == 0.0 and result.carried.is_empty()
 
-  var numbers = source
+  var numbers = Lookahead.new(source)
   latest = Instant.at(0.0)
   next = schedule(board, latest, edit numbers)
   fired = List.filled(board.rules.size, Size(0))
@@ -69,6 +70,11 @@ pub fn Run.step(edit self) -> Candidate {
   @next = schedule(@board, @latest, edit @source)
   @is_wait_from_change = false
   event
+}
+
+// Returns the event that a step would fire. The run mustn't be frozen.
+pub fn Run.peek(edit self) -> Candidate {
+  @board.holder_of(@source.peek_ticket(@board.total_rate()))
 }
 
 pub fn Run.replace_rules(edit self, take rules: List<Rule<S>>, now: Instant) {

@@ -1,0 +1,108 @@
+// Checks that the next event is shown before it fires.
+
+import kinetic { Event, Lattice, Pair, Rate, Rule, Simulation, Source, fixed }
+import random
+
+// Every number is 2^63, so each wait is ln 2 over the total rate, and the middle ticket wins.
+data Halves {}
+
+Halves is Source {
+  fn next_bits(edit self) -> u64 { 1 << 63 }
+}
+
+fn land(rate: Rate = 1) -> Rule<Int> { Rule.convert("land", 0, 1, fixed(_, rate)) }
+
+// Starts with sites that have no neighbors.
+fn apart(states: [Int], rules: [Rule<Int>]) -> Simulation<Int, Int, Halves> {
+  kinetic.start(Lattice.new(List.filled(states.size, List<Int>())), states, rules, Halves {})
+}
+
+// Returns the next event, with its time rounded to four places.
+fn shown(edit simulation: Simulation<Int, Int, Halves>) -> Event? {
+  event = try simulation.next_event()
+  Event { ..event, time: (event.time * 1e4).round() / 1e4 }
+}
+
+test "asking shows the event that a step then reports, and leaves everything as it is" {
+  var simulation = apart([0, 0, 0, 0], [land()])
+  before = simulation.snapshot()
+  for _ in 0..3 {
+    expect shown(edit simulation) == Event { time: 0.1733, rule: 0, site: 2, neighbor: none }
+  }
+
+  expect simulation.time == 0.0 and simulation.states() == [0, 0, 0, 0]
+  expect simulation.tallies()["land"] == 0 and simulation.snapshot() == before
+
+  expect simulation.next_event() is some(event) and simulation.step() == :fired(event)
+  expect shown(edit simulation) == Event { time: 0.4043, rule: 0, site: 1, neighbor: none }
+}
+
+test "the same event is shown until the clock reaches it" {
+  var simulation = apart([0, 0, 0, 0], [land()])
+  for time in [0.5, 0.7] {
+    simulation.run_until(time)
+    expect shown(edit simulation) == Event { time: 0.7509, rule: 0, site: 3, neighbor: none }
+  }
+
+  simulation.run_until(2.0)
+  expect simulation.next_event() is none
+}
+
+test "an event on a pair is shown with its neighbor" {
+  hop = Rule.hop("hop", 0, fixed(_, 2))
+  var simulation = kinetic.start(Lattice.grid([:walled(3)]), [0, 1, 0], [hop], Halves {})
+  expect shown(edit simulation) == Event { time: 0.1733, rule: 0, site: 1, neighbor: 2 }
+
+  _ = simulation.step()
+  expect shown(edit simulation) == Event { time: 0.5199, rule: 0, site: 2, neighbor: 1 }
+}
+
+test "a frozen lattice shows none, until a change wakes it" {
+  var simulation = apart([1, 1], [land()])
+  expect simulation.next_event() is none
+
+  simulation.run_until(10.0)
+  simulation.set_states([(1, 0)])
+  expect shown(edit simulation) == Event { time: 10.6931, rule: 0, site: 1, neighbor: none }
+}
+
+test "after a change, it answers for the new conditions" {
+  var simulation = apart([0, 0, 1], [land()])
+  expect shown(edit simulation) == Event { time: 0.3466, rule: 0, site: 1, neighbor: none }
+
+  simulation.run_until(0.1)
+  simulation.set_states([(1, 1), (2, 0)])
+  expect shown(edit simulation) == Event { time: 0.3466, rule: 0, site: 2, neighbor: none }
+
+  simulation.replace_rules([])
+  expect simulation.next_event() is none
+}
+
+test "an event that isn't due at a change's own time is shown at that time" {
+  var simulation = apart([0], [])
+  simulation.run_until(1.0)
+  simulation.replace_rules([land(1 << 62)])
+  event = Event { time: 1.0, rule: 0, site: 0, neighbor: none }
+  expect simulation.next_event() == event
+
+  simulation.run_until(1.0)
+  expect simulation.next_event() == event and simulation.step() == :fired(event)
+}
+
+type Spot = bare | atom
+
+fn hop_rate(pair: Pair<Spot>) -> Rate {
+  if pair.from.count(:atom) == 0 { 1000 } else { 0 }
+}
+
+test "each step of the first example's crystal reports the event that was shown" {
+  surface = Lattice.grid([:wrapped(32), :wrapped(32)])
+  rules: List<Rule<Spot>> = [
+    Rule.convert("land", :bare, :atom, fixed(_, 1)),
+    Rule.hop("hop", :bare, hop_rate),
+  ]
+
+  var crystal = kinetic.start(surface, List.filled(surface.size, Spot.bare), rules, random.new(42))
+  while crystal.next_event() is some(event) { expect crystal.step() == :fired(event) }
+  expect crystal.event_count() == 4735 and crystal.step() == :frozen
+}
