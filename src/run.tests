@@ -58,3 +58,18 @@ test "setting a site refreshes only what can see it, and only once" {
   set_and_count_lookups(edit simulation, :atom)
   expect simulation.state(0) == :atom
 }
+
+fn ask_and_count_lookups(edit simulation: Simulation<Cell, Cell>) -> Bool {
+  tested claim SiteAction<Cell>.rate_at never called
+  tested claim PairAction<Cell>.rate_at never called
+
+  simulation.next_event() is not none
+}
+
+test "asking for the next event looks up no rates" {
+  var simulation = stirred(6)
+  for _ in 0..10 {
+    expect ask_and_count_lookups(edit simulation)
+    _ = simulation.step()
+  }
+}

@@ -96,6 +96,20 @@ test "several changes at one time each take a number in turn, even if they cance
   expect is_about(simulation.next_event_time(), 1.1931) and Halves.given == 3
 }
 
+test "asking takes two numbers early, which a change can use, and none while it's frozen" {
+  var simulation = apart(1, [])
+  expect simulation.next_event() is none and Halves.given == 0
+
+  simulation.replace_rules([convert("grow", 0, 1)])
+  for _ in 0..2 {
+    expect simulation.next_event() is not none and Halves.given == 3
+  }
+
+  simulation.replace_rules([convert("grow", 0, 1, rate: 2)])
+  expect Halves.given == 3
+  expect simulation.step() is :fired(_) and Halves.given == 4
+}
+
 test "tallies carry on by name, and a lattice that stays frozen keeps its time" {
   land = convert("land", 0, 1)
   var simulation = apart(4, [land])

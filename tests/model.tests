@@ -1,6 +1,6 @@
 // Compares the package with a slow model, which scans the whole lattice after each event.
 
-import kinetic { Candidate, Lattice, Pair, Rate, Rule, Simulation, Site }
+import kinetic { Candidate, Event, Lattice, Pair, Rate, Rule, Simulation, Site }
 import random
 
 type Cell = empty | red | blue
@@ -232,7 +232,24 @@ fn Trial.step(edit self) {
   @start_waiting()
 }
 
-type Action = step | pause | replace_rules([Kind?; 3]) | replace_rule(u8, Kind) | set_states(u8)
+// The model takes no numbers for this, so its run goes on as if nobody had asked.
+fn Trial.expect_next_event(self, shown: Event?, speed: Int) {
+  expect (shown is none) == @model.scan().is_empty()
+  event = shown else return
+
+  var rng = copy @rng
+  Candidate { rule, site, neighbor, .. } = pick(@model.scan(), next_fraction(edit rng)).candidate
+  expect (event.rule, event.site, event.neighbor) == (rule, site, neighbor)
+  expect @next is some(next) and is_close(event.time, speed, next)
+}
+
+type Action =
+  | step
+  | ask
+  | pause
+  | replace_rules([Kind?; 3])
+  | replace_rule(u8, Kind)
+  | set_states(u8)
 
 // Does the same to the model and to the simulation. A pause is halfway to the next event.
 fn Trial.act(edit self, edit simulation: Simulation<Cell, Cell>, action: Action, speed: Int) {
@@ -243,6 +260,7 @@ fn Trial.act(edit self, edit simulation: Simulation<Cell, Cell>, action: Action,
       @step()
       return
     }
+    :ask => @expect_next_event(simulation.next_event(), speed)
     :pause => {
       @books.pass(@model.states, if @next is some(next) { (next - @books.time) / 2.0 } else { 1.0 })
       simulation.run_until(max(simulation.time, @books.time / F64(speed)))

@@ -1,5 +1,6 @@
-// Checks that pauses and snapshots don't change a run whose numbers come from a port. A copy of
-// such a source shares its numbers, so even one that's taken from a copy is missed by the run.
+// Checks that pauses, snapshots and asking for the next event don't change a run whose numbers come
+// from a port. A copy of such a source shares its numbers, so even one that's taken from a copy is
+// missed by the run.
 
 import kinetic { Change, Lattice, Rule, Simulation, Snapshot, Source, fixed }
 import random
@@ -37,7 +38,7 @@ test "a run from a port ends the same way, with or without stops"
   expect simulation.states() == [0, 1, 0, 0, 0, 0, 1, 1] and simulation.event_count() == 225
 }
 
-type Call = pause(u8) | snapshots(u8, u8) | look | step
+type Call = pause(u8) | snapshots(u8, u8) | look | ask | step
 
 // Hops go on until the particles have all left, which takes until about time 2.
 fn leaking() -> List<Rule<Int>> {
@@ -62,6 +63,7 @@ fn ending(seed: u32, calls: [Call]) -> (Snapshot<Int, Int>, u64) {
           _ = (simulation.snapshot(), simulation.next_event_time(), simulation.state(0))
           _ = (simulation.candidates(), simulation.total_rate(), simulation.event_count())
         }
+        :ask => _ = simulation.next_event()
         :step => _ = simulation.step()
       }
     }
@@ -102,4 +104,31 @@ fn staged_ending(seed: u32, times: [F64]) -> (Snapshot<Int, Int>, u64) {
 test "snapshots between changes take no numbers from a port" (seed: u32, ticks: List<u8>) {
   times = ticks.sorted().map(tick => F64(tick / 10) / 20.0)
   expect staged_ending(seed, times) == staged_ending(seed, [])
+}
+
+test "asking before a change doesn't alter a run from a port" (seed: u32, asks: [Bool; 5]) {
+  expected = staged_ending(seed, [])
+  with Dice = Shaker { rng: random.new(seed) } {
+    var simulation = on_a_ring(leaking())
+    for at, stage in stages() {
+      simulation.run_until(stage.0)
+      if asks[at] { _ = simulation.next_event() }
+      _ = simulation.run_schedule([stage], [])
+    }
+
+    simulation.run_until(1e9)
+    expect (simulation.snapshot(), Dice.roll()) == expected
+  }
+}
+
+test "with numbers from a port, the event that's shown outlasts a pause, and fires" (seed: u32) {
+  with Dice = Shaker { rng: random.new(seed) } {
+    var simulation = on_a_ring(leaking())
+    while simulation.next_event() is some(event) {
+      _ = simulation.snapshots_at([(simulation.time + event.time) / 2.0])
+      expect simulation.next_event() == event and simulation.step() == :fired(event)
+    }
+
+    expect simulation.tallies()["leave"] == 3
+  }
 }
