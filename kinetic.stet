@@ -48,10 +48,16 @@ pub type Simulation<S: Owned + Copy + Equal, G: Owned + Copy + Key, R: Owned + C
     if (old self).is_on_course() { @is_on_course() }
   }
 
-  // Only a change sets a new course, from a new origin, or replaces a rule.
-  claim every method except [replace_rules, replace_rule, set_states, make, run_schedule] {
-    identical(@origin, old @origin)
-  }
+  // Only a change sets a new course, from a new origin, or replaces a rule. `next_event` moves the
+  // origin too, since it takes numbers early, but it claims that the course is the same.
+  claim every method except [
+    replace_rules,
+    replace_rule,
+    set_states,
+    make,
+    run_schedule,
+    next_event,
+  ] { identical(@origin, old @origin) }
   claim every method except [replace_rules, replace_rule, make, run_schedule] {
     @run.has_setup_of(old @run)
   }
@@ -169,8 +175,22 @@ pub fn Simulation.step(edit self) -> Step {
 // Returns what a step would report, without firing it, or none if the lattice is frozen. It takes
 // the numbers that pick the event early, and holds them, so asking never changes the run.
 pub fn Simulation.next_event(edit self) -> Event? {
+  claim (result is none) == has_no_events(@run.board)
+  claim identical(@time, old @time) and @run.differs_only_in_source(old @run)
+  claim if result is none { identical(self, old self) }
+
+  // A step reports this event, and leaves the run just where it would have without the question.
+  claim if result is some(event) and stepped(self) is some((report, _)) {
+    identical(report, Step.fired(event))
+  }
+
+  claim if stepped(self) is some(asked) and stepped(old self) is some(unasked) {
+    identical(asked, unasked)
+  }
+
   time = try @next_event_time()
   Candidate { rule, site, neighbor, .. } = @run.peek()
+  @origin = proof_only(@run)
   Event { time, rule, site, neighbor }
 }
 
@@ -502,7 +522,8 @@ spec fn Simulation.is_start_of(self, lattice: Lattice, states: [S], rules: [Rule
     and @is_on_course()
 }
 
-// The run is just where plain steps would have put it, from its start or its latest change.
+// The run is just where plain steps would have put it, from its start or its latest change or
+// `next_event`.
 spec fn Simulation.is_on_course(self) -> Bool {
   identical(some(@run), @origin.after_steps(@run.event_count - @origin.event_count))
 }
@@ -635,6 +656,15 @@ fn paused<S: Owned + Copy + Equal, G: Owned + Copy + Key, R: Owned + Copy + Sour
   var after = simulation
   after.run_until(time) catch _ { return none }
   after
+}
+
+// Like `paused`, for what a step reports and the run that it leaves.
+fn stepped<S: Owned + Copy + Equal, G: Owned + Copy + Key, R: Owned + Copy + Source>(
+  simulation: Simulation<S, G, R>,
+) -> (Step, Run<S, G, R>)? {
+  var after = simulation
+  report = after.step()
+  (report, after.run)
 }
 
 // Like `paused`, for the call that makes this change by hand.

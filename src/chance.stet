@@ -40,6 +40,8 @@ pub Lookahead<R: Owned + Source> is Source {
 
 // Returns the ticket that `draw_ticket` would pick, without using up its numbers.
 pub fn Lookahead.peek_ticket(edit self, total: Weight) -> Weight {
+  claim @held is :two(one, other) and result == ticket_from(one, other, total)
+
   first = @next_bits()
   second = @next_bits()
   @held = :two(first, second)

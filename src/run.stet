@@ -74,6 +74,11 @@ pub fn Run.step(edit self) -> Candidate {
 
 // Returns the event that a step would fire. The run mustn't be frozen.
 pub fn Run.peek(edit self) -> Candidate {
+  claim @differs_only_in_source(old self) and is_possible(@board, result)
+  claim if stepped(self) is some(asked) and stepped(old self) is some(unasked) {
+    identical(asked, unasked)
+  }
+
   @board.holder_of(@source.peek_ticket(@board.total_rate()))
 }
 
@@ -192,6 +197,11 @@ fn reschedule<S: Owned + Copy + Equal>(
 // The next event comes by this time, and its wait wasn't started by a change at this time or later.
 pub spec fn Run.is_due_by(self, time: F64) -> Bool {
   @next is some(next) and next.time <= time and if @is_wait_from_change { @latest.time < time }
+}
+
+// The two runs have the same board, wait and books.
+pub spec fn Run.differs_only_in_source(self, other: Run<S, G, R>) -> Bool {
+  identical(self, Run { ..other, source: @source })
 }
 
 // The two runs have the same lattice, rules and groups, and the same tallies from earlier rules.

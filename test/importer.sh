@@ -78,7 +78,8 @@ fn cross<S: Owned + Copy + Equal, R: Owned + Copy + Source>(full: S, empty: S, t
   var simulation = kinetic.start_grouped(line, [full, empty], rules, source, is_same(_, full))
   simulation.run_until(0.0)
   var stepped = copy simulation
-  _ = stepped.step()
+  shown = stepped.next_event() else panic("it should have an event to show")
+  if stepped.step() != :fired(shown) { panic("the event that was shown should have fired") }
 
   snapshot = simulation.snapshots_at([0.0, 1.0])[1]
   is_right = snapshot.states == [empty, full]
