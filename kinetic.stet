@@ -529,8 +529,12 @@ spec fn Simulation.is_on_course(self) -> Bool {
 }
 
 // A change has been made at the other's present time, and the run's course starts again from it.
+// It hasn't made an event due at that time.
 spec fn Simulation.is_change_of(self, before: Simulation<S, G, R>) -> Bool {
-  identical(@time, before.time) and @run.is_change_of(before.run, before.now()) and @is_on_course()
+  identical(@time, before.time)
+    and @run.is_change_of(before.run, before.now())
+    and @is_on_course()
+    and if @run.is_due_by(@time) { before.run.is_due_by(@time) }
 }
 
 // The event was possible on this board, and leaves these sites.
