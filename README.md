@@ -85,6 +85,7 @@ To test a rate function on a Site that you build by hand, give it `directions: D
 | `start(lattice, states, rules, source)` | Starts at time 0. The simulation keeps its own copy of the source, so give each run a different one, such as `random.stream(seed, run)`. |
 | `start_grouped(lattice, states, rules, source, group_of)` | The same, but counts sites and time by `group_of(state)`. Use it for states that can't be a Map's keys, such as floats, or that rarely repeat. |
 | `step()` | Fires the next event, and returns `:fired(event)` or `:frozen`. |
+| `next_event()` | Returns the event that a step would report, without firing it, or none if the lattice is frozen. |
 | `run_until(time)` | Fires every event up to and including that time, unless a change at that very time started its wait. |
 | `snapshots_at(times)` | Runs to each time, and returns a snapshot of each. The times have to be in order. |
 | `snapshot()` | Returns the time, status, states, tallies, populations and time in states. |
@@ -97,6 +98,47 @@ To test a rate function on a Site that you build by hand, give it `directions: D
 The source is a `random.Rng`, or a type of yours that `is kinetic.Source`. All 64 bits from its `next_bits` have to be random, so join two numbers from a 32-bit generator. It may take them from a port, such as `Random`, but copies of a simulation then share them.
 
 An event's cost grows with the number of rules and of links near it, and with the logarithm of the lattice's size. For one swap rule on a square grid, bench/main.stet measured about 1 microsecond an event with 4,000 sites, and 5 with a million, which took about 340 MB. `count` reads every neighbor, so a rule on pairs that calls it is slow near a hub: about 1 ms an event with 5,000 neighbors, and 100 ms with 50,000.
+
+## Seeing an event before it fires
+
+`next_event()` gives the next event's `time`, the position of its `rule`, its `site` and, for a rule on pairs, its `neighbor`. That's the event that fires next, unless you make a change first. The clock, the states and the books stay as they are. This program stops just before an atom first leaves the surface, and looks around it:
+
+```stet
+import local/kinetic { Lattice, Rule, fixed }
+import random
+
+type Spot = bare | atom
+
+fn main() {
+  surface = Lattice.grid([:wrapped(32), :wrapped(32)])
+  rules: List<Rule<Spot>> = [
+    Rule.convert("land", :bare, :atom, fixed(_, 200)),
+    Rule.hop("hop", :bare, fixed(_, 1000)),
+    Rule.convert("leave", :atom, :bare, fixed(_, 1)),
+  ]
+
+  var film = kinetic.start(surface, List.filled(surface.size, Spot.bare), rules, random.new(42))
+  while film.next_event() is some(event) {
+    if rules[event.rule].name == "leave" {
+      touching = surface.neighbors(event.site).count(to => film.state(to) == :atom)
+      Console.print("an atom will leave site {event.site} at time {event.time.to_fixed(4)}")
+      Console.print("{film.event_count()} events have fired, and it touches {touching} others")
+      break
+    }
+
+    _ = film.step()
+  }
+}
+```
+
+```text
+an atom will leave site 766 at time 0.0041
+3798 events have fired, and it touches 3 others
+```
+
+You can ask at any point, and after a change it answers for the new conditions. It looks up no rates. On a million sites, asking before each step made a run about 6% slower.
+
+The simulation has to be a `var`, because asking takes the two numbers that pick the event from the source, and holds them until they're needed. The run uses the same numbers in the same order, so asking never changes it. But if something else draws from your source's port, it will find those two gone early.
 
 ## Changing the conditions
 
@@ -170,7 +212,7 @@ Setting a site costs about as much as an event. Replacing a rule scans the latti
 
 ## What's proved
 
-These hold for any lattice and any rate functions, in calls that don't panic. The code is generic, and the proofs are checked with Int and a few other types of state. Those about pauses, `snapshots_at` and `run_schedule` are for a source that uses no ports, such as a `random.Rng`.
+These hold for any lattice and any rate functions, in calls that don't panic. The code is generic, and the proofs are checked with Int and a few other types of state. Those about pauses, `next_event`, `snapshots_at` and `run_schedule` are for a source that uses no ports, such as a `random.Rng`.
 
 - A simulation starts at time 0 with just the lattice, states and rules that you gave, and keeps that lattice, and those rules until you replace them. `state`, `states` and `Site.count` go by the same states that the rules see.
 - From `Lattice.new` or `Lattice.from_slots`, each site has just the neighbors that you gave, in order, and each one's direction is its position or the number of its slot. A lattice is refused exactly when it has a bad neighbor.
@@ -180,23 +222,25 @@ These hold for any lattice and any rate functions, in calls that don't panic. Th
 - Events are picked by lottery, and each holds exactly as many tickets as its rate. Drawing the ticket is only tested.
 - Looking up the rate of a conversion, a hop, a swap or a reaction doesn't call its rate function if the rule doesn't apply to those states. That a simulation calls it in no other way is only tested.
 - Firing an event only looks up new rates for its own sites, the sites that list those as neighbors, and the pairs with one of them at either end. That the rest of a step looks up none is only tested.
-- However often you pause or take snapshots, the run is exactly where the same number of plain steps would have put it, from its start or its latest change. `run_until` stops between the last event that's due and the next.
+- However often you pause or take snapshots, the run is exactly where the same number of plain steps would have put it, from its start, its latest change or the last time that you asked for the next event. `run_until` stops between the last event that's due and the next.
+- `next_event` shows just what a step then reports, and none exactly when no event is possible. It leaves the clock, the states and the books alone, and the next step ends just where it would have without it. That asking just before a change doesn't alter the run is only tested.
 - A snapshot holds just what `time`, `status`, `states`, `tallies`, `populations` and `time_in_states` return at that moment. Each one from `snapshots_at` is the one that running straight to its time would give.
 - A time is refused exactly when it isn't finite, or is before the clock or the time listed before it, and then nothing has run.
 - A lattice is reported as frozen exactly when no event is possible.
 - Each event is tallied once, under the name of its rule, and the tallies add up to `event_count`. Each population is the number of sites that are now in that state or group. The time spent in each is only tested.
-- A change leaves just the rules and states that you asked for, and is refused exactly when a site or the position doesn't exist, and then nothing changes. It keeps the clock, the event count and every tally, and any new name starts at 0. All that's said here of events, populations and freezing holds after it too.
+- A change leaves just the rules and states that you asked for, and is refused exactly when a site or the position doesn't exist, and then nothing changes. It keeps the clock, the event count and every tally, and any new name starts at 0. It never makes an event due at its own time. All that's said here of events, populations and freezing holds after it too.
 - A change that leaves the total rate the same keeps the next event's time, or the time that the lattice froze, and leaves the simulation's source as it was. One that freezes the lattice leaves the source as it was too. The new wait after any other change, and the time that a change freezes it at, are only tested.
 - Refreshing after `replace_rule` only asks the new rule for rates, and after `set_states` only asks about the sites that can see a listed one, and their pairs. That the rest of those calls look up none is only tested.
 - A schedule is refused exactly when a time is bad, or a site or a position won't exist when its turn comes, and then nothing has run. Otherwise it ends at its latest time, just as making its changes by hand would, whatever snapshots it takes. Each snapshot is the one that making the changes that are due, and running straight to its time, would give.
 
 ## What's only tested
 
-- Drawing the ticket and the wait from your random numbers, the clock's arithmetic, time in states, which states are listed, and the order of `candidates` and `tallies`. Runs are compared, event for event, with a slow model that rescans the lattice. They include pauses, all three changes, and rates up to 2^62. Others are compared with exact results for a lattice gas, an exclusion process and the voter model.
-- That pauses and snapshots don't change a run whose source uses a port. Drawn mixes of pauses, snapshots and other calls have to end as plain steps do, and take just as many numbers from the port. So do snapshots in a schedule, compared with one that takes none.
+- Drawing the ticket and the wait from your random numbers, the clock's arithmetic, time in states, which states are listed, and the order of `candidates` and `tallies`. Runs are compared, event for event, with a slow model that rescans the lattice. They include pauses, asking for the next event, all three changes, and rates up to 2^62. Others are compared with exact results for a lattice gas, an exclusion process and the voter model.
+- That pauses, snapshots and `next_event` don't change a run whose source uses a port, and that the event that's shown fires there too. Drawn mixes of pauses, snapshots and other calls have to end as plain steps do, and take just as many numbers from the port. So do snapshots in a schedule, compared with one that takes none.
 - That a change to the same rules or states leaves a run as it was, to the last bit, and that no rule or group sees a state that's overwritten in the same list.
-- Which site, position or change an error names, and how many numbers a change takes from a port.
+- Which site, position or change an error names, and how many numbers a change or `next_event` takes from a port.
 - That a step looks up each affected rate just once, and costs far less than a scan. The lookups are counted on a running simulation, and a script times a million sites. The same goes for `set_states`.
+- That `next_event` looks up no rates, and costs no more than a step.
 - That `becomes` is only asked where the rate is above 0.
 - `Lattice.grid` and `fixed`. The neighbors and directions of drawn grids are compared with their sites' coordinates.
 - That another project can add the package, and prove and run it with its own states and sources, including ones that use ports.
