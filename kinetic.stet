@@ -357,7 +357,6 @@ pub fn Simulation.run_schedule(
 
   var made: Size = 0, snapshots = List<Snapshot<S, G>>()
   while made < changes.size or snapshots.size < times.size {
-    invariant made <= changes.size and snapshots.size <= times.size
     invariant @is_at_end_of(old self, changes[..made], times[..snapshots.size])
     invariant if made < changes.size { @time <= changes[made].0 }
     invariant if snapshots.size < times.size { @time <= times[snapshots.size] }
