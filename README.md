@@ -214,24 +214,51 @@ Setting a site costs about as much as an event. Replacing a rule scans the latti
 
 These hold for any lattice and any rate functions, in calls that don't panic. The code is generic, and the proofs are checked with Int and a few other types of state. Those about pauses, `next_event`, `snapshots_at` and `run_schedule` are for a source that uses no ports, such as a `random.Rng`.
 
-- A simulation starts at time 0 with just the lattice, states and rules that you gave, and keeps that lattice, and those rules until you replace them. `state`, `states` and `Site.count` go by the same states that the rules see.
-- From `Lattice.new` or `Lattice.from_slots`, each site has just the neighbors that you gave, in order, and each one's direction is its position or the number of its slot. A lattice is refused exactly when it has a bad neighbor.
+Nothing here proves that the odds or the waits come out right, since turning your random numbers into them is only tested. They're known to be wrong in one case. If you make a change because of the event that `next_event` showed, the next wait or the next event can be badly skewed. REVIEWS.md has an example.
+
+### Lattices and states
+
+- A simulation starts at time 0 with just the lattice, states and rules that you gave. It keeps the lattice, and keeps the rules until you replace them.
+- `state`, `states` and `Site.count` go by the same states that the rules see.
+- `Lattice.new` and `Lattice.from_slots` give each site just the neighbors that you listed, in order. A neighbor's direction is its position, or the number of its slot. They refuse a lattice exactly when it has a bad neighbor.
 - A pair has its neighbor's direction and position. `Site.neighbor` is the present state of the neighbor in that direction, and is none exactly when there's no such neighbor. Which neighbor a grid puts in each direction is only tested.
-- The listed events are just those that the rules allow on the present states, with the rates that they give, and the total rate is their sum.
-- An event fires only if its sites are in the states that its rule needs and its rate is above 0. It gives them the states that the rule says, and changes no other site. A hop or a swap only trades two states, and moves each one whole, including anything that `==` doesn't compare.
-- Events are picked by lottery, and each holds exactly as many tickets as its rate. Drawing the ticket is only tested.
-- Looking up the rate of a conversion, a hop, a swap or a reaction doesn't call its rate function if the rule doesn't apply to those states. That a simulation calls it in no other way is only tested.
-- Firing an event only looks up new rates for its own sites, the sites that list those as neighbors, and the pairs with one of them at either end. That the rest of a step looks up none is only tested.
-- However often you pause or take snapshots, the run is exactly where the same number of plain steps would have put it, from its start, its latest change or the last time that you asked for the next event. `run_until` stops between the last event that's due and the next.
-- `next_event` shows just what a step then reports, and none exactly when no event is possible. It leaves the clock, the states and the books alone, and the next step ends just where it would have without it. That asking just before a change doesn't alter the run is only tested.
-- A snapshot holds just what `time`, `status`, `states`, `tallies`, `populations` and `time_in_states` return at that moment. Each one from `snapshots_at` is the one that running straight to its time would give.
-- A time is refused exactly when it isn't finite, or is before the clock or the time listed before it, and then nothing has run.
+
+### Events
+
+- `candidates` lists just the events that the rules allow on the present states, at the rates that the rules give. The total rate is their sum.
 - A lattice is reported as frozen exactly when no event is possible.
-- Each event is tallied once, under the name of its rule, and the tallies add up to `event_count`. Each population is the number of sites that are now in that state or group. The time spent in each is only tested.
-- A change leaves just the rules and states that you asked for, and is refused exactly when a site or the position doesn't exist, and then nothing changes. It keeps the clock, the event count and every tally, and any new name starts at 0. It never makes an event due at its own time. All that's said here of events, populations and freezing holds after it too.
-- A change that leaves the total rate the same keeps the next event's time, or the time that the lattice froze, and leaves the simulation's source as it was. One that freezes the lattice leaves the source as it was too. The new wait after any other change, and the time that a change freezes it at, are only tested.
-- Refreshing after `replace_rule` only asks the new rule for rates, and after `set_states` only asks about the sites that can see a listed one, and their pairs. That the rest of those calls look up none is only tested.
-- A schedule is refused exactly when a time is bad, or a site or a position won't exist when its turn comes, and then nothing has run. Otherwise it ends at its latest time, just as making its changes by hand would, whatever snapshots it takes. Each snapshot is the one that making the changes that are due, and running straight to its time, would give.
+- Events are picked by lottery, and each holds exactly as many tickets as its rate.
+- An event fires only if its sites are in the states that its rule needs and its rate is above 0. It gives them the states that the rule says, and changes no other site.
+- A hop or a swap only trades two states. It moves each one whole, including anything that `==` doesn't compare.
+- Each event is tallied once, under the name of its rule, and the tallies add up to `event_count`.
+- Each population is the number of sites that are now in that state or group. The time spent in each is only tested.
+
+### Pauses, snapshots and the next event
+
+- Pauses and snapshots never change a run. It's exactly where the same number of plain steps would have put it.
+- `run_until` fires every event that's due by its time, and no others.
+- A snapshot holds just what `time`, `status`, `states`, `tallies`, `populations` and `time_in_states` return at that moment. Each one from `snapshots_at` is the one that running straight to its time would give.
+- A time is refused exactly when it isn't finite, is before the clock, or is before the previous time in its list. Nothing has run if it's refused.
+- `next_event` shows just what a step then reports, and none exactly when no event is possible. It leaves the clock, the states, the tallies, the populations and the time in states alone.
+- Asking for the next event doesn't change the run, so long as that event fires before you make a change. If a change comes first, that's only tested.
+
+### Changes and schedules
+
+- A change leaves just the rules and states that you asked for. What's said above of events still holds after it.
+- A change is refused exactly when one of its sites, or its rule's position, doesn't exist. Nothing changes if it's refused.
+- A change keeps the clock, the event count and every tally. A new name's tally starts at 0.
+- If no event was due at the clock's present time, a change doesn't make one due.
+- A change that leaves the total rate the same keeps the next event's time, or the time that the lattice froze. It takes no number from a source such as a `random.Rng`, and nor does a change that freezes the lattice. When the total rate does change, the new wait or the time of freezing is only tested.
+- A schedule is refused exactly when a time is bad, or a site or a position won't exist when its turn comes. Nothing has run if it's refused.
+- A schedule ends at its latest time, just where making its changes by hand would, whatever snapshots it takes. Each snapshot is the one that you'd get by making the changes up to its time, and running straight there.
+
+### Which rates are looked up
+
+These are proved of the code that refreshes the rates. That the rest of a step or a change calls no rate function is only tested.
+
+- The rate function of a conversion, a hop, a swap or a reaction is only called where the rule applies to the states.
+- After an event, rates are only looked up for its own sites, the sites that list those as neighbors, and the pairs with any of those at either end. The same goes for the sites that `set_states` lists.
+- After `replace_rule`, only the new rule is asked for rates.
 
 ## What's only tested
 
@@ -245,4 +272,4 @@ These hold for any lattice and any rate functions, in calls that don't panic. Th
 - `Lattice.grid` and `fixed`. The neighbors and directions of drawn grids are compared with their sites' coordinates.
 - That another project can add the package, and prove and run it with its own states and sources, including ones that use ports.
 
-A negative rate, or a site number that's out of range, is caught at run time, and panics.
+A negative rate is caught at run time, and panics. So does giving `state` or `Lattice.neighbors` a site number that's out of range.
