@@ -350,3 +350,46 @@ test "changes to the same rules and states leave the first example's crystal as 
 
   expect crystal.status() is :frozen(since) and since.to_fixed(2) == "7.31"
 }
+
+// Nothing is done, or one of the ways of running to the time that the clock already shows.
+fn stay_put<R: Owned + Copy + Source>(edit simulation: Simulation<Int, Int, R>) {
+  match each("nothing", "pause", "snapshots", "schedule") {
+    "nothing" => {}
+    "pause" => simulation.run_until(simulation.time)
+    "snapshots" => _ = simulation.snapshots_at([simulation.time])
+    else => _ = simulation.run_schedule([], [simulation.time])
+  }
+}
+
+test "after a step, running to the clock's own time fires nothing, and a later time does" {
+  var simulation = hurried(3)
+  _ = simulation.step()
+  expect simulation.states() == [0, 1, 0] and simulation.time == 1.0
+
+  simulation.run_until(1.0)
+  expect simulation.snapshots_at([1.0])[0].states == [0, 1, 0]
+  expect simulation.states() == [0, 1, 0] and simulation.event_count() == 1
+
+  simulation.run_until(1.5)
+  expect simulation.states() == [1, 1, 1]
+}
+
+test "a schedule fires nothing before a change at the clock's own time" {
+  var simulation = hurried(3)
+  _ = simulation.step()
+  snapshots = simulation.run_schedule([(1.0, :replace_rules([]))], [1.0, 2.0])
+  expect snapshots.map(snapshot => (snapshot.states, snapshot.status, snapshot.tallies["grow"]))
+    == List.filled(2, ([0, 1, 0].list(), Status.frozen(1.0), 1))
+}
+
+test "a film that's warmed after a day, stepped once and frozen has had one event" {
+  surface = Lattice.grid([:wrapped(100), :wrapped(100)])
+  states: List<Int> = List.filled_by(surface.size, site => site % 2)
+  var film = kinetic.start(surface, states, [], random.new(1))
+  film.run_until(86_400.0)
+  film.replace_rules([Rule.hop("hop", 0, fixed(_, 1_000_000_000))])
+  _ = film.step()
+  stay_put(edit film)
+  film.replace_rules([])
+  expect film.status() == :frozen(86_400.0) and film.event_count() == 1
+}
