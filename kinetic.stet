@@ -199,6 +199,7 @@ pub fn Simulation.next_event(edit self) -> Event? {
 pub fn Simulation.run_until(edit self, time: F64) fails BadTime {
   claim succeeds == (time.is_finite() and time >= old @time)
   claim if fails { identical(self, old self) } else { @is_paused_at(old self, time) }
+  claim if @time == old @time { identical(@run, old @run) }
 
   check_time(time, @time)
   while @run.has_event_by(time) {

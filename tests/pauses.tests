@@ -132,3 +132,49 @@ test "with numbers from a port, the event that's shown outlasts a pause, and fir
     expect simulation.tallies()["leave"] == 3
   }
 }
+
+type Move = step | advance | stop | hurry | refill(u8)
+type Glance = nothing | ask | pause | snapshots | schedule
+
+// The particles leave so fast that their waits seldom move the clock.
+fn hurrying() -> List<Rule<Int>> { [Rule.convert("leave", 1, 0, fixed(_, 1 << 58))] }
+
+// Returns how the run stood after each move, and the next number that the port would give.
+fn course(seed: u32, moves: [(Glance, Move)]) -> (List<Snapshot<Int, Int>>, u64) {
+  with Dice = Shaker { rng: random.new(seed) } {
+    var simulation = on_a_ring(leaking()), snapshots = List<Snapshot<Int, Int>>()
+    for (glance, move) in moves {
+      now = simulation.time
+      match glance {
+        :nothing => {}
+        :ask => _ = simulation.next_event()
+        :pause => simulation.run_until(now)
+        :snapshots => _ = simulation.snapshots_at([now, now])
+        :schedule => _ = simulation.run_schedule([(now, :set_states([]))], [now])
+      }
+
+      match move {
+        :step => _ = simulation.step()
+        :advance => simulation.run_until(now + 0.1)
+        :stop => simulation.replace_rules([])
+        :hurry => simulation.replace_rules(hurrying())
+        :refill(site) => simulation.set_states([(Int(site % 8), 1)])
+      }
+
+      snapshots.push(simulation.snapshot())
+    }
+
+    // This uses up any numbers that were taken early.
+    simulation.set_states([(0, 1)])
+    simulation.replace_rules(hurrying())
+    while simulation.step() is :fired(_) {}
+    (snapshots, Dice.roll())
+  }
+}
+
+test "looking at the present moment never changes what follows, at any speed" (
+  seed: u32,
+  moves: [(Glance, Move); 30],
+) {
+  expect course(seed, moves) == course(seed, moves.map(((_, move)) => (Glance.nothing, move)))
+}
