@@ -20,6 +20,7 @@ None.
 14. A change or a schedule that's refused changes nothing, and a schedule that isn't does just what the same calls by hand would.
 15. The event that's shown is the one that fires next, at the time shown, unless a change comes first. None is shown exactly when the lattice is frozen.
 16. Asking for the next event leaves the clock, the states and the books alone, and never changes the run, whatever its source, and with or without changes.
+17. Running to the time that the clock already shows fires nothing, whether by hand, for a snapshot or in a schedule. A step fires an event at that time, and so does running to any later time.
 
 ## Other rules that a user would notice
 - A rule's surroundings are a site's listed neighbors, and for an event on two sites, the neighbors of both. A rate can see nothing else. To look further, list more neighbors.
@@ -27,7 +28,6 @@ None.
 - An event with a rate above 0 fires and is tallied even if it leaves the states as they were, so it also keeps a lattice from freezing.
 - Starting takes one number from the source, for the first wait, unless the lattice is frozen already. Each event then takes two to pick it, and one for the next wait, unless it freezes the lattice. A change takes one only if it leaves a different total rate that's above 0. Altering any of that alters every seeded run.
 - Asking for the next event takes its two numbers early, and holds them. The run still uses every number in the order that the source gave it, so if a change needs a new wait, it gets the first that's held. Asking again, or on a frozen lattice, takes none.
-- If a change starts a wait that's too short to move the clock, that event isn't due at the change's own time, in a schedule or by hand. A step fires it, and so does running to any later time. A change that keeps the total rate starts no wait, so it doesn't alter when the next event is due.
 - Rules that share a name share a tally, and a rule that has never fired has a tally of 0, even if it was replaced at once.
 - On a frozen lattice, `step` leaves the clock alone. `run_until` still moves it, and time in states keeps adding up. A total that's too large for a float is infinite.
 - A time that's in the past, or isn't finite, is refused before anything runs.

@@ -86,7 +86,7 @@ To test a rate function on a Site that you build by hand, give it `directions: D
 | `start_grouped(lattice, states, rules, source, group_of)` | The same, but counts sites and time by `group_of(state)`. Use it for states that can't be a Map's keys, such as floats, or that rarely repeat. |
 | `step()` | Fires the next event, and returns `:fired(event)` or `:frozen`. |
 | `next_event()` | Returns the event that a step would report, without firing it, or none if the lattice is frozen. |
-| `run_until(time)` | Fires every event up to and including that time, unless a change at that very time started its wait. |
+| `run_until(time)` | Fires every event up to and including that time, unless the clock already shows it. Then it fires nothing. |
 | `snapshots_at(times)` | Runs to each time, and returns a snapshot of each. The times have to be in order. |
 | `snapshot()` | Returns the time, status, states, tallies, populations and time in states. |
 | `time`, `next_event_time()`, `status()` | The clock, the time of the next event, and `:running` or `:frozen(since)`. |
@@ -96,6 +96,10 @@ To test a rate function on a Site that you build by hand, give it `directions: D
 | `populations()`, `time_in_states()` | The number of sites in each state, and the time spent in it, added up over the sites. A state is listed once some site has been in it. |
 
 The source is a `random.Rng`, or a type of yours that `is kinetic.Source`. All 64 bits from its `next_bits` have to be random, so join two numbers from a 32-bit generator. It may take them from a port, such as `Random`, but copies of a simulation then share them.
+
+A wait can be too short to move the clock, so the next event's time may be the one that the clock already shows. Running to that time fires nothing, whether by hand, for a snapshot or in a schedule. A step fires the event, and so does running to any later time.
+
+So a loop that runs to `next_event_time()` can spin forever, and that happens at ordinary rates. Hold a film of 5,000 atoms until time 600, and then let them hop at a rate of 10^9. For 415 seeds of 1,000, the next event's time is then the clock's own. To go from one event to the next, use `step`, which avoids this.
 
 An event's cost grows with the number of rules and of links near it, and with the logarithm of the lattice's size. For one swap rule on a square grid, bench/main.stet measured about 1 microsecond an event with 4,000 sites, and 5 with a million, which took about 340 MB. `count` reads every neighbor, so a rule on pairs that calls it is slow near a hub: about 1 ms an event with 5,000 neighbors, and 100 ms with 50,000.
 
@@ -206,7 +210,7 @@ A change isn't an event, so it's neither counted nor tallied. Tallies carry on b
 | different, and above 0 | comes after a new wait, counted from the change. That wakes a frozen lattice. | one |
 | different, and 0 | There's none, and the lattice is frozen since the change. | none |
 
-Several changes at one time each follow that table in turn. A new wait may be too short to move the clock, such as 1e-18 at time 1. Its event still isn't due at the change's own time, so running to that time again doesn't fire it. A step does, and so does running to any later time.
+Several changes at one time each follow that table in turn. No event comes between them, however short its wait.
 
 Setting a site costs about as much as an event. Replacing a rule scans the lattice for it, which took about 20 ms for a rule on a million sites, and 100 ms for one on their pairs.
 
@@ -236,7 +240,7 @@ Nothing here proves that the odds or the waits come out right, since turning you
 ### Pauses, snapshots and the next event
 
 - Pauses and snapshots never change a run. It's exactly where the same number of plain steps would have put it.
-- `run_until` fires every event that's due by its time, and no others.
+- Running to the time that the clock already shows fires nothing. Running to a later time fires every event up to and including that time, and no others.
 - A snapshot holds just what `time`, `status`, `states`, `tallies`, `populations` and `time_in_states` return at that moment. Each one from `snapshots_at` is the one that running straight to its time would give.
 - A time is refused exactly when it isn't finite, is before the clock, or is before the previous time in its list. Nothing has run if it's refused.
 - `next_event` shows just what a step then reports, and none exactly when no event is possible. It leaves the clock, the states, the tallies, the populations and the time in states alone.
@@ -247,7 +251,6 @@ Nothing here proves that the odds or the waits come out right, since turning you
 - A change leaves just the rules and states that you asked for. What's said above of events still holds after it.
 - A change is refused exactly when one of its sites, or its rule's position, doesn't exist. Nothing changes if it's refused.
 - A change keeps the clock, the event count and every tally. A new name's tally starts at 0.
-- If no event was due at the clock's present time, a change doesn't make one due.
 - A change that leaves the total rate the same keeps the next event's time, or the time that the lattice froze. It takes no number from a source such as a `random.Rng`, and nor does a change that freezes the lattice. When the total rate does change, the new wait or the time of freezing is only tested.
 - A schedule is refused exactly when a time is bad, or a site or a position won't exist when its turn comes. Nothing has run if it's refused.
 - A schedule ends at its latest time, just where making its changes by hand would, whatever snapshots it takes. Each snapshot is the one that you'd get by making the changes up to its time, and running straight there.

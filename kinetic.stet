@@ -195,14 +195,15 @@ pub fn Simulation.next_event(edit self) -> Event? {
 }
 
 // Fires every event up to and including this time, and stops the clock there, even if the lattice
-// froze earlier. But a wait that a change started at this very time goes on, however short it is.
+// froze earlier. But running to the time that the clock already shows fires nothing, even if the
+// wait is too short to move the clock.
 pub fn Simulation.run_until(edit self, time: F64) fails BadTime {
   claim succeeds == (time.is_finite() and time >= old @time)
   claim if fails { identical(self, old self) } else { @is_paused_at(old self, time) }
   claim if @time == old @time { identical(@run, old @run) }
 
   check_time(time, @time)
-  while @run.has_event_by(time) {
+  while time > @time and @run.has_event_by(time) {
     // Only plain steps are taken, so stopping here can't change the run.
     invariant if (old self).is_on_course() {
       @is_on_course() and are_due(@origin, old @run.event_count, @run.event_count, time)
@@ -253,6 +254,7 @@ pub fn Simulation.snapshots_at(edit self, times: [F64]) -> List<Snapshot<S, G>> 
   var snapshots = List<Snapshot<S, G>>()
   for at, time in times {
     invariant snapshots.size == at and identical(@origin, old @origin)
+    invariant if at > 0 { @time >= old @time }
     invariant if at == 0 {
       identical(self, old self)
     } else {
@@ -529,12 +531,8 @@ spec fn Simulation.is_on_course(self) -> Bool {
 }
 
 // A change has been made at the other's present time, and the run's course starts again from it.
-// It hasn't made an event due at that time.
 spec fn Simulation.is_change_of(self, before: Simulation<S, G, R>) -> Bool {
-  identical(@time, before.time)
-    and @run.is_change_of(before.run, before.now())
-    and @is_on_course()
-    and if @run.is_due_by(@time) { before.run.is_due_by(@time) }
+  identical(@time, before.time) and @run.is_change_of(before.run, before.now()) and @is_on_course()
 }
 
 // The event was possible on this board, and leaves these sites.
@@ -550,12 +548,12 @@ spec fn is_by_the_rules<S: Owned + Copy + Equal>(
   }
 }
 
-// The clock is at this time. Each event that has fired since `before` was due by then, and the next
-// one isn't.
+// The clock is at this time. If it was there already, nothing has fired since `before`. Otherwise
+// each event that has fired was due by then, and the next one isn't.
 spec fn Simulation.is_paused_at(self, before: Simulation<S, G, R>, time: F64) -> Bool {
   identical(@time, time)
     and identical(@origin, before.origin)
-    and not @run.is_due_by(time)
+    and (if time == before.time { identical(@run, before.run) } else { not @run.is_due_by(time) })
     and (identical(@run, before.run) or @run.latest.time <= time)
     and if before.is_on_course() {
       @is_on_course() and are_due(@origin, before.run.event_count, @run.event_count, time)

@@ -11,13 +11,12 @@ import ./rules { Rule }
 
 // The wait for the next event is drawn in advance, so that a pause doesn't use up a random number.
 // That wait lasts until `next`. It began at `latest`, which is the latest event or change of the
-// total rate, and `is_wait_from_change` says which. `fired` counts the events of each rule since
-// any rule was last replaced, and `carried` has the tallies from before then.
+// total rate. `fired` counts the events of each rule since any rule was last replaced, and
+// `carried` has the tallies from before then.
 pub type Run<S: Owned + Copy + Equal, G: Owned + Copy + Key, R: Owned + Copy + Source> {
   pub readonly board: Board<S>,
   pub readonly latest: Instant,
   pub readonly next: Instant?,
-  pub readonly is_wait_from_change: Bool = false,
   pub readonly fired: List<Size>,
   pub readonly carried: Map<Text, Int>,
   pub readonly event_count: Size,
@@ -56,7 +55,7 @@ pub fn Run.step(edit self) -> Candidate {
   claim is_possible(old @board, result) and is_outcome(old @board, result, @board.sites)
   claim identical(some(@latest), old @next) and @event_count == old @event_count + 1
   claim @fired == (old @fired).with_item_at(result.rule, old @fired[result.rule] + 1)
-  claim @has_setup_of(old self) and not @is_wait_from_change
+  claim @has_setup_of(old self)
 
   @latest = @next else panic("a frozen run isn't stepped")
   event = @board.fire(draw_ticket(edit @source, @board.total_rate()))
@@ -68,7 +67,6 @@ pub fn Run.step(edit self) -> Candidate {
   @fired[event.rule] += 1
   @event_count += 1
   @next = schedule(@board, @latest, edit @source)
-  @is_wait_from_change = false
   event
 }
 
@@ -90,7 +88,7 @@ pub fn Run.replace_rules(edit self, take rules: List<Rule<S>>, now: Instant) {
   add_tallies(edit @carried, @board.rules, @fired)
   @fired = List.filled(rules.size, Size(0))
   @board.replace_rules(rules)
-  reschedule(edit @latest, edit @next, edit @is_wait_from_change, edit @source, @board, total, now)
+  reschedule(edit @latest, edit @next, edit @source, @board, total, now)
 }
 
 pub fn Run.replace_rule(edit self, position: Size, take rule: Rule<S>, now: Instant) {
@@ -105,7 +103,7 @@ pub fn Run.replace_rule(edit self, position: Size, take rule: Rule<S>, now: Inst
   add_tallies(edit @carried, @board.rules, @fired)
   @fired = List.filled(@fired.size, Size(0))
   @board.replace_rule(position, rule)
-  reschedule(edit @latest, edit @next, edit @is_wait_from_change, edit @source, @board, total, now)
+  reschedule(edit @latest, edit @next, edit @source, @board, total, now)
 }
 
 pub fn Run.set_states(edit self, states: [(Int, S)], now: Instant) {
@@ -129,7 +127,7 @@ pub fn Run.set_states(edit self, states: [(Int, S)], now: Instant) {
     if not @occupancy.is_in(site, group) { @occupancy.move(site, group, now) }
   }
 
-  reschedule(edit @latest, edit @next, edit @is_wait_from_change, edit @source, @board, total, now)
+  reschedule(edit @latest, edit @next, edit @source, @board, total, now)
 }
 
 pub fn Run.tallies(self) -> Map<Text, Int> {
@@ -161,11 +159,7 @@ fn add_tallies<S: Owned>(edit tallies: Map<Text, Int>, rules: [Rule<S>], fired: 
   }
 }
 
-// A wait may be too short to move the clock. If a change started it, its event still isn't due at
-// that change's own time.
-pub fn Run.has_event_by(self, time: F64) -> Bool {
-  @next is some(next) and next.time <= time and (not @is_wait_from_change or @latest.time < time)
-}
+pub fn Run.has_event_by(self, time: F64) -> Bool { @next is some(next) and next.time <= time }
 
 fn schedule<S: Owned + Copy + Equal>(
   board: Board<S>,
@@ -181,7 +175,6 @@ fn schedule<S: Owned + Copy + Equal>(
 fn reschedule<S: Owned + Copy + Equal>(
   edit latest: Instant,
   edit next: Instant?,
-  edit is_wait_from_change: Bool,
   edit source: any Source,
   board: Board<S>,
   total_before: Weight,
@@ -191,13 +184,10 @@ fn reschedule<S: Owned + Copy + Equal>(
 
   latest = now
   next = schedule(board, now, edit source)
-  is_wait_from_change = true
 }
 
-// The next event comes by this time, and its wait wasn't started by a change at this time or later.
-pub spec fn Run.is_due_by(self, time: F64) -> Bool {
-  @next is some(next) and next.time <= time and if @is_wait_from_change { @latest.time < time }
-}
+// The next event comes by this time.
+pub spec fn Run.is_due_by(self, time: F64) -> Bool { @next is some(next) and next.time <= time }
 
 // The two runs have the same board, wait and books.
 pub spec fn Run.differs_only_in_source(self, other: Run<S, G, R>) -> Bool {
@@ -236,11 +226,8 @@ spec fn Run.has_wait_after(self, before: Run<S, G, R>, now: Instant) -> Bool {
   spec total = @board.trees.sum(tree => tree.total)
   if total == before.board.trees.sum(tree => tree.total) {
     identical((@latest, @next, @source), (before.latest, before.next, before.source))
-      and @is_wait_from_change == before.is_wait_from_change
   } else {
-    identical(@latest, now)
-      and @is_wait_from_change
-      and if total == 0 { identical(@source, before.source) }
+    identical(@latest, now) and if total == 0 { identical(@source, before.source) }
   }
 }
 

@@ -302,11 +302,15 @@ test "each kind of change can start a wait that isn't due, even at an event's ow
   expect simulation.event_count() == 1 and simulation.next_event_time() == simulation.time
 }
 
-test "a step fires an event that isn't due, and those that follow it at that time are due" {
+test "steps fire the events at the clock's own time, one by one" {
   var simulation = hurried(3)
-  expect simulation.step() is :fired(event) and event.time == 1.0
+  for count in 1..=3 {
+    expect simulation.step() is :fired(event) and event.time == 1.0
 
-  simulation.run_until(1.0)
+    simulation.run_until(1.0)
+    expect simulation.event_count() == count
+  }
+
   expect simulation.states() == [1, 1, 1]
 }
 
@@ -320,6 +324,9 @@ test "a change that keeps the total rate doesn't alter whether the next event is
   _ = simulation.step()
   simulation.replace_rules([fade])
   simulation.run_until(1.0)
+  expect simulation.states() == [0, 2]
+
+  simulation.run_until(1.0 + F64.epsilon())
   expect simulation.states() == [2, 2]
 }
 
@@ -382,14 +389,33 @@ test "a schedule fires nothing before a change at the clock's own time" {
     == List.filled(2, ([0, 1, 0].list(), Status.frozen(1.0), 1))
 }
 
-test "a film that's warmed after a day, stepped once and frozen has had one event" {
+// A film of 5,000 atoms is held until this time, and then they start to hop.
+fn warmed_film(hold: F64) -> Simulation<Int, Int> {
   surface = Lattice.grid([:wrapped(100), :wrapped(100)])
   states: List<Int> = List.filled_by(surface.size, site => site % 2)
   var film = kinetic.start(surface, states, [], random.new(1))
-  film.run_until(86_400.0)
+  film.run_until(hold)
   film.replace_rules([Rule.hop("hop", 0, fixed(_, 1_000_000_000))])
+  film
+}
+
+test "a film that's warmed after a day, stepped once and frozen has had one event" {
+  var film = warmed_film(86_400.0)
   _ = film.step()
   stay_put(edit film)
   film.replace_rules([])
   expect film.status() == :frozen(86_400.0) and film.event_count() == 1
+}
+
+// README.md gives this count. Only the total rate matters, so one site stands in for the film.
+test "at ordinary rates, the next event's time is often the clock's own" {
+  total = Int(warmed_film(600.0).total_rate())
+  stuck = List.filled_by(1000, seed => seed).count(seed => {
+    var site = kinetic.start(Lattice.new([[]]), [0], [], random.new(seed))
+    site.run_until(600.0)
+    site.replace_rules([convert("grow", 0, 1, rate: total)])
+    site.next_event_time() == site.time
+  })
+
+  expect stuck == 415
 }
