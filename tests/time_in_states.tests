@@ -1,6 +1,7 @@
 // Checks that the time in each state is right to a few last-place units, at any mix of speeds.
 
-import kinetic { Lattice, Rule, Source, fixed }
+import kinetic { Lattice, Rate, Rule, Simulation, Site, Source, fixed }
+import math { ExactSum }
 
 // Gives the same number every time, so that a test can tell each wait from the total rate. That's
 // also the worst case for rounding, since the errors don't cancel.
@@ -27,4 +28,99 @@ test "a brief visit gets all of its time, however long the run has gone on" {
 
   while simulation.step() is :fired(_) {}
   expect last_places_apart(simulation.time_in_states()[1], source.wait(1 << 62)) <= 4
+}
+
+const sites = 5
+const state_count = 12
+
+type State = Int where 0 <= it < state_count
+type Scale = Int where 0 <= it <= 62
+
+// Keeps time with no rounding. `waited` is how much of the present wait has gone by.
+data Ledger { clock: ExactSum, waited: ExactSum, time_in: Map<Int, ExactSum> }
+
+fn Ledger.pass(edit self, states: [Int], time: F64) {
+  @clock.add(time)
+  @waited.add(time)
+  for state in states {
+    @time_in.get_or_insert_by(state, () => ExactSum.new()).add(time)
+  }
+}
+
+// Passes the time that brings one of the ledger's sums to `goal`, a float's worth at a time.
+fn Ledger.pass_until(edit self, states: [Int], take sum: ExactSum, goal: F64) {
+  sum.add(-goal)
+  while sum.value() != 0.0 {
+    time = -sum.value()
+    @pass(states, time)
+    sum.add(time)
+  }
+}
+
+// The states that a site goes through have rates from 1 up to 2^62, in no order.
+fn speed(site: Site<Int>, scales: [Scale; state_count]) -> Rate { 1 << scales[site.state] }
+fn next_state(site: Site<Int>) -> Int { (site.state + 1) % state_count }
+
+type Stage =
+  | steps(u8)
+  | pause
+  | hold(Scale)
+  | speeds([Scale; state_count])
+  | speed(Scale)
+  | set_state(u8, State)
+
+fn Ledger.go_through(
+  edit self,
+  edit simulation: Simulation<Int, Int, Stuck>,
+  source: Stuck,
+  stage: Stage,
+) {
+  total_before = simulation.total_rate()
+  match stage {
+    :steps(count) => for _ in 0..count {
+      if simulation.total_rate() == 0 { break }
+      @pass_until(simulation.states(), copy @waited, source.wait(simulation.total_rate()))
+      _ = simulation.step()
+      @waited = ExactSum.new()
+    }
+    :pause => if simulation.next_event_time() is some(next) and next > simulation.time * 1.000001 {
+      simulation.run_until((simulation.time + next) / 2.0)
+      @pass_until(simulation.states(), copy @clock, simulation.time)
+    }
+    :hold(scale) => {
+      simulation.replace_rules([])
+      simulation.run_until(simulation.time * 1.5 + 3.0.powi(scale))
+      @pass_until(simulation.states(), copy @clock, simulation.time)
+    }
+    :speeds(scales) => simulation.replace_rules([Rule.on_site("go", next_state, speed(_, scales))])
+    :speed(scale) =>
+      simulation.replace_rules([Rule.on_site("go", next_state, fixed(_, 1 << scale))])
+    :set_state(site, state) => simulation.set_states([(Int(site) % sites, state)])
+  }
+
+  if stage is not :steps(_) and simulation.total_rate() != total_before { @waited = ExactSum.new() }
+}
+
+test "each total is within a few last-place units of the exact one" (
+  bits: u64,
+  stages: [Stage; 20],
+) {
+  source = Stuck { bits }
+  var simulation = kinetic.start(Lattice.grid([:wrapped(sites)]), List.filled(sites, 0), [], source)
+  var ledger = Ledger { clock: ExactSum.new(), waited: ExactSum.new(), time_in: Map() }
+  for stage in stages {
+    ledger.go_through(edit simulation, source, stage)
+    for state, time in simulation.time_in_states() {
+      expect last_places_apart(time, ledger.time_in.get(state)?.value() else 0.0) <= 4
+    }
+  }
+}
+
+test "a total that's too large for a float is infinite, and stays so" {
+  var simulation = kinetic.start(Lattice.new([[], []]), [0, 0], [], Stuck { bits: 1 << 63 })
+  simulation.run_until(1e308)
+  simulation.set_states([(0, 1)])
+  simulation.run_until(1.5e308)
+  simulation.set_states([(1, 1)])
+  expect simulation.time_in_states() == Map.of_pairs([(0, F64.infinity()), (1, 1.5e308 - 1e308)])
 }
