@@ -9,7 +9,7 @@ None.
 3. Each possible event is picked in proportion to its rate, and the wait for it is exponential in the total rate.
 4. Taking snapshots, or pausing, never changes the run, whatever its source, and with or without changes.
 5. A lattice is reported as frozen exactly when no event is possible.
-6. The books balance: each event is tallied once, a change is never counted or tallied, and each site's time goes to the state that it was in.
+6. The books balance: each event is tallied once, a change is never counted or tallied, and each site's time goes to the state that it was in, at any mix of speeds. Each total is right to within a few last-place units, however many events there have been.
 7. A rate function is only asked about a place whose states its rule applies to, and `becomes` only about one whose rate is above 0.
 8. An event, or setting states, refreshes only the sites and pairs that can see it. Replacing one rule looks up no other rule's rates.
 9. A user's program can be released with any states and any source, including one that uses ports.
@@ -25,6 +25,7 @@ None.
 ## Other rules that a user would notice
 - A rule's surroundings are a site's listed neighbors, and for an event on two sites, the neighbors of both. A rate can see nothing else. To look further, list more neighbors.
 - Time in states is added up over the sites, so two sites that each hold a state for 3 units of time count as 6.
+- When the clock shows an event's time, which is rounded, time in states is counted up to that event's own instant.
 - An event with a rate above 0 fires and is tallied even if it leaves the states as they were, so it also keeps a lattice from freezing.
 - Starting takes one number from the source, for the first wait, unless the lattice is frozen already. Each event then takes two to pick it, and one for the next wait, unless it freezes the lattice. A change takes one only if it leaves a different total rate that's above 0. Altering any of that alters every seeded run.
 - Asking for the next event takes its two numbers early, and holds them. The run still uses every number in the order that the source gave it, so if a change needs a new wait, it gets the first that's held. Asking again, or on a frozen lattice, takes none.

@@ -95,6 +95,8 @@ To test a rate function on a Site that you build by hand, give it `directions: D
 | `tallies()`, `event_count()` | How many events have fired, by rule name and in all. |
 | `populations()`, `time_in_states()` | The number of sites in each state, and the time spent in it, added up over the sites. A state is listed once some site has been in it. |
 
+Each total in `time_in_states` is right to within a few last-place units, at any mix of speeds and however many events there have been. So you can subtract two readings to get one stage's time, to within a few such units of the later reading.
+
 The source is a `random.Rng`, or a type of yours that `is kinetic.Source`. All 64 bits from its `next_bits` have to be random, so join two numbers from a 32-bit generator. It may take them from a port, such as `Random`, but copies of a simulation then share them.
 
 A wait can be too short to move the clock, so the next event's time may be the one that the clock already shows. Running to that time fires nothing, whether by hand, for a snapshot or in a schedule. A step fires the event, and so does running to any later time.
@@ -266,6 +268,7 @@ These are proved of the code that refreshes the rates. That the rest of a step o
 ## What's only tested
 
 - Drawing the ticket and the wait from your random numbers, the clock's arithmetic, time in states, which states are listed, and the order of `candidates` and `tallies`. Runs are compared, event for event, with a slow model that rescans the lattice. They include pauses, asking for the next event, all three changes, and rates up to 2^62. Others are compared with exact results for a lattice gas, an exclusion process and the voter model.
+- That time in states is right to within a few last-place units. Drawn runs, with holds of up to 3^62 and rates from 1 to 2^62, are compared with sums that have no rounding. A script runs a million fast events after a day's hold.
 - That pauses, snapshots and `next_event` don't change a run whose source uses a port, and that the event that's shown fires there too. Drawn mixes of pauses, snapshots and other calls have to end as plain steps do, and take just as many numbers from the port. So do snapshots in a schedule, compared with one that takes none.
 - That a change to the same rules or states leaves a run as it was, to the last bit, and that no rule or group sees a state that's overwritten in the same list.
 - Which site, position or change an error names, and how many numbers a change or `next_event` takes from a port.

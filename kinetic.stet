@@ -165,7 +165,7 @@ pub fn Simulation.step(edit self) -> Step {
       and @run.fired == (old @run.fired).with_item_at(event.rule, old @run.fired[event.rule] + 1)
   }
 
-  if @run.next is none { return :frozen }
+  if @run.wait is none { return :frozen }
 
   Candidate { rule, site, neighbor, .. } = @run.step()
   @time = @run.latest.time
@@ -442,14 +442,14 @@ pub fn Simulation.snapshot(self) -> Snapshot<S, G> {
 pub fn Simulation.next_event_time(self) -> F64? {
   claim (result is none) == has_no_events(@run.board)
 
-  @run.next?.time
+  @run.wait?.end.time
 }
 
 pub fn Simulation.status(self) -> Status {
   claim (result is :frozen(_)) == has_no_events(@run.board)
   claim if result is :frozen(since) { identical(since, @run.latest.time) }
 
-  if @run.next is none { :frozen(@run.latest.time) } else { :running }
+  if @run.wait is none { :frozen(@run.latest.time) } else { :running }
 }
 
 pub fn Simulation.state(self, site: Int) -> read S {

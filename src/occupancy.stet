@@ -1,23 +1,25 @@
 // Counts the sites in each group of states, and adds up the time that they've spent there.
 
-import ./instant { Instant }
+import ./instant { Instant, Wait }
+import ./stopwatches { Stopwatches }
 
-// `time` covers the run up to `settled`, when the count last changed. So an event only touches the
-// accounts that it moves a site between, and reading the totals touches none.
-type Account { count: Size, time: F64, settled: Instant }
+// `total` covers the run up to when the count last changed. So an event only settles the accounts
+// that it moves a site between, and reading the totals settles none.
+type Account { count: Size, total: Instant }
 
-fn Account.time_at(self, now: Instant) -> F64 { @time + F64(@count) * now.since(@settled) }
-
-fn Account.settle(edit self, now: Instant) {
-  @time = @time_at(now)
-  @settled = now
+fn Account.total_after(self, time: F64) -> Instant {
+  // The time may have overflowed, and 0 times infinity is NaN.
+  if @count == 0 { @total } else { @total.after(F64(@count) * time) }
 }
 
-// A group gets an account when a site first enters it.
+// A group gets an account when a site first enters it. Each account has the stopwatch with its
+// number, which has run from when its count last changed until `latest`.
 pub type Occupancy<G: Owned + Copy + Key> {
   account_of_group: Map<G, Size>,
   account_of_site: List<Size>,
   accounts: List<Account>,
+  watches: Stopwatches,
+  latest: Instant,
 }
   claim every _, number in @account_of_group { number < @accounts.size }
   claim every group, number in @account_of_group {
@@ -32,12 +34,19 @@ pub fn Occupancy.new(groups: [G]) -> Occupancy<G> {
   claim result.site_count() == groups.size
   claim every site, group in groups { result.has_site_in(site, group) }
 
-  var occupancy = Occupancy<G> { account_of_group: Map(), account_of_site: [], accounts: [] }
+  var occupancy = Occupancy<G> {
+    account_of_group: Map(),
+    account_of_site: [],
+    accounts: [],
+    watches: Stopwatches.new(),
+    latest: Instant.at(0.0),
+  }
+
   for at, group in groups {
     invariant occupancy.site_count() == at
     invariant every site in 0..at { occupancy.has_site_in(site, groups[site]) }
 
-    number = occupancy.account_for(group, Instant.at(0.0))
+    number = occupancy.account_for(group)
     occupancy.accounts[number].count += 1
     occupancy.account_of_site.push(number)
   }
@@ -45,12 +54,22 @@ pub fn Occupancy.new(groups: [G]) -> Occupancy<G> {
   occupancy
 }
 
-fn Occupancy.account_for(edit self, group: G, now: Instant) -> Size {
+fn Occupancy.account_for(edit self, group: G) -> Size {
   if @account_of_group.get(group) is some(number) { return number }
 
   @account_of_group[group] = @accounts.size
-  @accounts.push(Account { count: 0, time: 0.0, settled: now })
+  @accounts.push(Account { count: 0, total: Instant.at(0.0) })
+  @watches.add()
   @accounts.size - 1
+}
+
+// Lets the rest of a wait go by. A site may have been moved since it began.
+pub fn Occupancy.finish_wait(edit self, began: Instant, wait: Wait) {
+  has_moved = @latest.time > began.time
+  @watches.pass(
+    if has_moved { wait.end.since(@latest) } else { began.since(@latest) + wait.length }
+  )
+  @latest = wait.end
 }
 
 pub fn Occupancy.move(edit self, site: Size, group: G, now: Instant) {
@@ -63,9 +82,12 @@ pub fn Occupancy.move(edit self, site: Size, group: G, now: Instant) {
     }
   }
 
-  (from, to) = (@account_of_site[site], @account_for(group, now))
-  @accounts[from].settle(now)
-  @accounts[to].settle(now)
+  @watches.pass(now.since(@latest))
+  @latest = now
+
+  (from, to) = (@account_of_site[site], @account_for(group))
+  @accounts[from].total = @accounts[from].total_after(@watches.restart(from))
+  @accounts[to].total = @accounts[to].total_after(@watches.restart(to))
   @accounts[from].count -= 1
   @accounts[to].count += 1
   @account_of_site[site] = to
@@ -91,7 +113,11 @@ pub fn Occupancy.counts(self) -> Map<G, Int> {
 // `now` mustn't be before the latest move.
 pub fn Occupancy.times(self, now: Instant) -> Map<G, F64> {
   var times = Map<G, F64>()
-  for group, number in @account_of_group { times[group] = @accounts[number].time_at(now) }
+  for group, number in @account_of_group {
+    unsettled = @watches.reading(number) + now.since(@latest)
+    times[group] = @accounts[number].total_after(unsettled).time
+  }
+
   times
 }
 

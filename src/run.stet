@@ -4,19 +4,19 @@
 
 import ./board { Board, Candidate, are_set, are_sites, is_outcome, is_possible }
 import ./chance { Lookahead, Source, draw_ticket, draw_wait }
-import ./instant { Instant }
+import ./instant { Instant, Wait }
 import ./occupancy { Occupancy }
 import ./rate_tree { Weight }
 import ./rules { Rule }
 
 // The wait for the next event is drawn in advance, so that a pause doesn't use up a random number.
-// That wait lasts until `next`. It began at `latest`, which is the latest event or change of the
-// total rate. `fired` counts the events of each rule since any rule was last replaced, and
-// `carried` has the tallies from before then.
+// It began at `latest`, which is the latest event or change of the total rate. `fired` counts the
+// events of each rule since any rule was last replaced, and `carried` has the tallies from before
+// then.
 pub type Run<S: Owned + Copy + Equal, G: Owned + Copy + Key, R: Owned + Copy + Source> {
   pub readonly board: Board<S>,
   pub readonly latest: Instant,
-  pub readonly next: Instant?,
+  pub readonly wait: Wait?,
   pub readonly fired: List<Size>,
   pub readonly carried: Map<Text, Int>,
   pub readonly event_count: Size,
@@ -24,7 +24,7 @@ pub type Run<S: Owned + Copy + Equal, G: Owned + Copy + Key, R: Owned + Copy + S
   pub readonly grouping: Grouping<S, G>,
   source: Lookahead<R>,
 }
-  claim (@next is none) == (@board.trees.sum(tree => tree.total) == 0)
+  claim (@wait is none) == (@board.trees.sum(tree => tree.total) == 0)
   claim @fired.size == @board.rules.size and @event_count == @carried.values().sum() + @fired.sum()
   claim @occupancy.site_count() == @board.sites.size
   claim every index, site in @board.sites {
@@ -42,22 +42,24 @@ pub fn Run.new(take board: Board<S>, take group_of: fn(S) -> G, take source: R) 
 
   var numbers = Lookahead.new(source)
   latest = Instant.at(0.0)
-  next = schedule(board, latest, edit numbers)
+  wait = schedule(board, latest, edit numbers)
   fired = List.filled(board.rules.size, Size(0))
   grouping = Grouping { group_of }
   occupancy = Occupancy.new(board.sites.map(site => grouping.of(site.state)))
   carried = Map<Text, Int>()
-  Run { board, latest, next, fired, carried, event_count: 0, occupancy, grouping, source: numbers }
+  Run { board, latest, wait, fired, carried, event_count: 0, occupancy, grouping, source: numbers }
 }
 
 // Fires the next event. The run mustn't be frozen.
 pub fn Run.step(edit self) -> Candidate {
   claim is_possible(old @board, result) and is_outcome(old @board, result, @board.sites)
-  claim identical(some(@latest), old @next) and @event_count == old @event_count + 1
+  claim identical(some(@latest), (old @wait)?.end) and @event_count == old @event_count + 1
   claim @fired == (old @fired).with_item_at(result.rule, old @fired[result.rule] + 1)
   claim @has_setup_of(old self)
 
-  @latest = @next else panic("a frozen run isn't stepped")
+  wait = @wait else panic("a frozen run isn't stepped")
+  @occupancy.finish_wait(@latest, wait)
+  @latest = wait.end
   event = @board.fire(draw_ticket(edit @source, @board.total_rate()))
   @occupancy.move(event.site, @grouping.of(@board.sites[event.site].state), @latest)
   if event.neighbor is some(neighbor) {
@@ -66,7 +68,7 @@ pub fn Run.step(edit self) -> Candidate {
 
   @fired[event.rule] += 1
   @event_count += 1
-  @next = schedule(@board, @latest, edit @source)
+  @wait = schedule(@board, @latest, edit @source)
   event
 }
 
@@ -88,7 +90,7 @@ pub fn Run.replace_rules(edit self, take rules: List<Rule<S>>, now: Instant) {
   add_tallies(edit @carried, @board.rules, @fired)
   @fired = List.filled(rules.size, Size(0))
   @board.replace_rules(rules)
-  reschedule(edit @latest, edit @next, edit @source, @board, total, now)
+  reschedule(edit @latest, edit @wait, edit @source, @board, total, now)
 }
 
 pub fn Run.replace_rule(edit self, position: Size, take rule: Rule<S>, now: Instant) {
@@ -103,7 +105,7 @@ pub fn Run.replace_rule(edit self, position: Size, take rule: Rule<S>, now: Inst
   add_tallies(edit @carried, @board.rules, @fired)
   @fired = List.filled(@fired.size, Size(0))
   @board.replace_rule(position, rule)
-  reschedule(edit @latest, edit @next, edit @source, @board, total, now)
+  reschedule(edit @latest, edit @wait, edit @source, @board, total, now)
 }
 
 pub fn Run.set_states(edit self, states: [(Int, S)], now: Instant) {
@@ -127,7 +129,7 @@ pub fn Run.set_states(edit self, states: [(Int, S)], now: Instant) {
     if not @occupancy.is_in(site, group) { @occupancy.move(site, group, now) }
   }
 
-  reschedule(edit @latest, edit @next, edit @source, @board, total, now)
+  reschedule(edit @latest, edit @wait, edit @source, @board, total, now)
 }
 
 pub fn Run.tallies(self) -> Map<Text, Int> {
@@ -159,22 +161,25 @@ fn add_tallies<S: Owned>(edit tallies: Map<Text, Int>, rules: [Rule<S>], fired: 
   }
 }
 
-pub fn Run.has_event_by(self, time: F64) -> Bool { @next is some(next) and next.time <= time }
+pub fn Run.has_event_by(self, time: F64) -> Bool { @wait is some(wait) and wait.end.time <= time }
 
 fn schedule<S: Owned + Copy + Equal>(
   board: Board<S>,
   now: Instant,
   edit source: any Source,
-) -> Instant? {
+) -> Wait? {
   total = board.total_rate()
-  if total == 0 { none } else { now.after(draw_wait(edit source, total)) }
+  if total == 0 { return none }
+
+  length = draw_wait(edit source, total)
+  Wait { length, end: now.after(length) }
 }
 
 // What's left of a wait is as good as a new one at the same total rate. So it's kept if a change
 // leaves the total as it was, and so is the time that a frozen run froze.
 fn reschedule<S: Owned + Copy + Equal>(
   edit latest: Instant,
-  edit next: Instant?,
+  edit wait: Wait?,
   edit source: any Source,
   board: Board<S>,
   total_before: Weight,
@@ -183,11 +188,11 @@ fn reschedule<S: Owned + Copy + Equal>(
   if board.total_rate() == total_before { return }
 
   latest = now
-  next = schedule(board, now, edit source)
+  wait = schedule(board, now, edit source)
 }
 
 // The next event comes by this time.
-pub spec fn Run.is_due_by(self, time: F64) -> Bool { @next is some(next) and next.time <= time }
+pub spec fn Run.is_due_by(self, time: F64) -> Bool { @wait is some(wait) and wait.end.time <= time }
 
 // The two runs have the same board, wait and books.
 pub spec fn Run.differs_only_in_source(self, other: Run<S, G, R>) -> Bool {
@@ -225,7 +230,7 @@ spec fn Run.has_tallies_of(self, before: Run<S, G, R>) -> Bool {
 spec fn Run.has_wait_after(self, before: Run<S, G, R>, now: Instant) -> Bool {
   spec total = @board.trees.sum(tree => tree.total)
   if total == before.board.trees.sum(tree => tree.total) {
-    identical((@latest, @next, @source), (before.latest, before.next, before.source))
+    identical((@latest, @wait, @source), (before.latest, before.wait, before.source))
   } else {
     identical(@latest, now) and if total == 0 { identical(@source, before.source) }
   }

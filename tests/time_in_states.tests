@@ -124,3 +124,14 @@ test "a total that's too large for a float is infinite, and stays so" {
   simulation.set_states([(1, 1)])
   expect simulation.time_in_states() == Map.of_pairs([(0, F64.infinity()), (1, 1.5e308 - 1e308)])
 }
+
+// The two stretches, once they're rounded, add up to more than the largest float.
+test "an empty state's total stays as it is, even at the last time that there is" {
+  var simulation = kinetic.start(Lattice.new([[], []]), [0, 1], [], Stuck { bits: 1 << 63 })
+  simulation.set_states([(0, 1)])
+  for (time, state) in [(3.0 * 2.0.powi(970), 2), (F64.max_value(), 3)] {
+    simulation.run_until(time)
+    simulation.set_states([(0, state)])
+    expect simulation.time_in_states()[0] == 0.0 and simulation.time_in_states()[state] == 0.0
+  }
+}
