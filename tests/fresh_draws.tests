@@ -1,6 +1,6 @@
 // Checks that a run can be given a wait and a next event that owe nothing to what was shown.
 
-import kinetic { Lattice, Rate, Rule, Simulation, Source, fixed }
+import kinetic { Event, Lattice, Rate, Rule, Simulation, Source, fixed }
 import random
 
 port Dice {
@@ -38,4 +38,41 @@ test "copies that share a port can part ways" with Dice = Shaker { rng: random.n
   }
 
   expect sites.size >= 95 and times.size == 1000
+}
+
+type SmallRate = Int where 0 <= it <= 2
+type Call = ask | rate(SmallRate) | set_site(u8, Bool)
+
+// Makes these calls with one seed's numbers. Then it goes on with the other's, and lists the
+// events.
+fn events_after(calls: [Call], earlier_seed: u32, later_seed: u32) -> List<Event> {
+  var simulation = with Dice = Shaker { rng: random.new(earlier_seed) } {
+    var simulation = apart(6)
+    for call in calls {
+      match call {
+        :ask => _ = simulation.next_event()
+        :rate(rate) => simulation.replace_rule(0, land(rate))
+        :set_site(site, is_full) => simulation.set_states([(Int(site % 6), Int(is_full))])
+      }
+    }
+
+    simulation
+  }
+
+  with Dice = Shaker { rng: random.new(later_seed) } {
+    simulation.replace_rule(0, land())
+
+    var events = List<Event>()
+    while simulation.step() is :fired(event) { events.push(event) }
+    events
+  }
+}
+
+test "what follows owes nothing to any number that was taken before" (
+  calls: List<Call>,
+  seed: u32,
+  other_seed: u32,
+  later_seed: u32,
+) {
+  expect events_after(calls, seed, later_seed) == events_after(calls, other_seed, later_seed)
 }
