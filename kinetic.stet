@@ -48,14 +48,16 @@ pub type Simulation<S: Owned + Copy + Equal, G: Owned + Copy + Key, R: Owned + C
     if (old self).is_on_course() { @is_on_course() }
   }
 
-  // Only a change sets a new course, from a new origin, or replaces a rule. `next_event` moves the
-  // origin too, since it takes numbers early, but it claims that the course is the same.
+  // Only a change or a fresh draw sets a new course, from a new origin, and only a change replaces
+  // a rule. `next_event` moves the origin too, since it takes numbers early, but it claims that the
+  // course is the same.
   claim every method except [
     replace_rules,
     replace_rule,
     set_states,
     make,
     run_schedule,
+    draw_afresh,
     next_event,
   ] { identical(@origin, old @origin) }
   claim every method except [replace_rules, replace_rule, make, run_schedule] {
@@ -173,7 +175,8 @@ pub fn Simulation.step(edit self) -> Step {
 }
 
 // Returns what a step would report, without firing it, or none if the lattice is frozen. It takes
-// the numbers that pick the event early, and holds them, so asking never changes the run.
+// the numbers that pick the event early, and holds them, so asking never changes the run. If you
+// make a change because of what it shows, call `draw_afresh` too.
 pub fn Simulation.next_event(edit self) -> Event? {
   claim (result is none) == has_no_events(@run.board)
   claim identical(@time, old @time) and @run.differs_only_in_source(old @run)
@@ -192,6 +195,13 @@ pub fn Simulation.next_event(edit self) -> Event? {
   Candidate { rule, site, neighbor, .. } = @run.peek()
   @origin = proof_only(@run)
   Event { time, rule, site, neighbor }
+}
+
+// Throws away the present wait, and the two numbers that would pick the next event, whether or not
+// it has been shown. Unless the lattice is frozen, a new wait starts at the clock's present time.
+pub fn Simulation.draw_afresh(edit self) {
+  @run.draw_afresh(@now())
+  @origin = proof_only(@run)
 }
 
 // Fires every event up to and including this time, and stops the clock there, even if the lattice
@@ -524,8 +534,8 @@ spec fn Simulation.is_start_of(self, lattice: Lattice, states: [S], rules: [Rule
     and @is_on_course()
 }
 
-// The run is just where plain steps would have put it, from its start or its latest change or
-// `next_event`.
+// The run is just where plain steps would have put it, from its start or its latest change,
+// fresh draw or `next_event`.
 spec fn Simulation.is_on_course(self) -> Bool {
   identical(some(@run), @origin.after_steps(@run.event_count - @origin.event_count))
 }

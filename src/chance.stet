@@ -48,6 +48,12 @@ pub fn Lookahead.peek_ticket(edit self, total: Weight) -> Weight {
   ticket_from(first, second, total)
 }
 
+// Uses up the numbers that `draw_ticket` would, whether or not they've been seen.
+pub fn Lookahead.skip_ticket(edit self) {
+  _ = @next_bits()
+  _ = @next_bits()
+}
+
 // Half of a 126-bit number. Two products of these can be added in an i128.
 type Half = i128 where 0 <= it < half_range
 

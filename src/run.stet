@@ -1,6 +1,6 @@
-// A run as it stood just after its latest event or change. A look at its next event only takes
-// some numbers early. Nothing else edits it, so what happens in between, such as a snapshot, can't
-// alter its course.
+// A run as it stood just after its latest event, change or fresh draw. A look at its next event
+// only takes some numbers early. Nothing else edits it, so what happens in between, such as a
+// snapshot, can't alter its course.
 
 import ./board { Board, Candidate, are_set, are_sites, is_outcome, is_possible }
 import ./chance { Lookahead, Source, draw_ticket, draw_wait }
@@ -10,9 +10,9 @@ import ./rate_tree { Weight }
 import ./rules { Rule }
 
 // The wait for the next event is drawn in advance, so that a pause doesn't use up a random number.
-// It began at `latest`, which is the latest event or change of the total rate. `fired` counts the
-// events of each rule since any rule was last replaced, and `carried` has the tallies from before
-// then.
+// It began at `latest`, which is the latest event, fresh wait or change of the total rate. `fired`
+// counts the events of each rule since any rule was last replaced, and `carried` has the tallies
+// from before then.
 pub type Run<S: Owned + Copy + Equal, G: Owned + Copy + Key, R: Owned + Copy + Source> {
   pub readonly board: Board<S>,
   pub readonly latest: Instant,
@@ -80,6 +80,15 @@ pub fn Run.peek(edit self) -> Candidate {
   }
 
   @board.holder_of(@source.peek_ticket(@board.total_rate()))
+}
+
+// Throws away the wait and the next ticket. Unless the run is frozen, a new wait starts now.
+pub fn Run.draw_afresh(edit self, now: Instant) {
+  @source.skip_ticket()
+  if @wait is none { return }
+
+  @latest = now
+  @wait = schedule(@board, now, edit @source)
 }
 
 pub fn Run.replace_rules(edit self, take rules: List<Rule<S>>, now: Instant) {

@@ -73,3 +73,17 @@ test "asking for the next event looks up no rates" {
     _ = simulation.step()
   }
 }
+
+fn draw_and_count_lookups(edit simulation: Simulation<Cell, Cell>) {
+  tested claim SiteAction<Cell>.rate_at never called
+  tested claim PairAction<Cell>.rate_at never called
+
+  simulation.draw_afresh()
+}
+
+test "drawing afresh looks up no rates" {
+  var simulation = stirred(6)
+  before = simulation.next_event_time()
+  draw_and_count_lookups(edit simulation)
+  expect simulation.next_event_time() != before
+}

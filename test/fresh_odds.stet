@@ -1,5 +1,5 @@
-// Stops 10,000 runs just before a rare event, and changes the conditions, in a built program. What
-// follows has to have the odds that the rates give.
+// Stops 10,000 runs just before a rare event, changes the conditions and draws afresh, in a built
+// program. What follows has to have the odds that the rates give.
 
 import kinetic { Lattice, Rule, Simulation, fixed }
 import random
@@ -22,11 +22,13 @@ fn about_to_leave(rules: [Rule<Int>], seed: Int) -> Simulation<Int, Int> {
   ring
 }
 
-fn check_keeping_only_leave(rules: [Rule<Int>]) {
+fn check_keeping_only_leave(rules: [Rule<Int>], draws_first: Bool) {
   var waits = 0.0, gone = 0
   for seed in 0..runs {
     var ring = about_to_leave(rules, seed)
+    if draws_first { ring.draw_afresh() }
     ring.replace_rules([leave()])
+    if not draws_first { ring.draw_afresh() }
 
     waits += (ring.next_event_time() else panic("it isn't frozen")) - ring.time
     ring.run_until(ring.time + 0.01)
@@ -44,6 +46,7 @@ fn check_moving_the_atom(rules: [Rule<Int>]) {
     var ring = about_to_leave(rules, seed)
     site = ring.states().find(1) else panic("the atom is still there")
     ring.set_states([(site, 0), ((site + 4) % 8, 1)])
+    ring.draw_afresh()
     leaving += Int(is_leave_next(edit ring, rules))
   }
 
@@ -53,7 +56,8 @@ fn check_moving_the_atom(rules: [Rule<Int>]) {
 
 fn main() {
   for rules in [[hop(), leave()], [leave(), hop()]] {
-    check_keeping_only_leave(rules)
+    check_keeping_only_leave(rules, draws_first: false)
+    check_keeping_only_leave(rules, draws_first: true)
     check_moving_the_atom(rules)
   }
 }

@@ -1,4 +1,4 @@
-// Checks that a run can be given a wait and a next event that owe nothing to what was shown.
+// Checks that drawing afresh gives a wait and a next event that owe nothing to what was shown.
 
 import kinetic { Event, Lattice, Rate, Rule, Simulation, Source, fixed }
 import random
@@ -27,11 +27,13 @@ fn apart(sites: Size) -> Simulation<Int, Int, Rolls> {
   kinetic.start(lattice, List.filled(sites, 0), [land()], Rolls {})
 }
 
-test "copies that share a port can part ways" with Dice = Shaker { rng: random.new(1) } {
+test "copies that share a port part ways when they draw afresh"
+    with Dice = Shaker { rng: random.new(1) } {
   var original = apart(100), sites = Set<Int>(), times = Set<u64>()
   _ = original.next_event()
   for _ in 0..1000 {
     var branch = copy original
+    branch.draw_afresh()
     :fired(event) = branch.step() else panic("it isn't frozen")
     sites.add(event.site)
     times.add(event.time.bits())
@@ -60,6 +62,7 @@ fn events_after(calls: [Call], earlier_seed: u32, later_seed: u32) -> List<Event
   }
 
   with Dice = Shaker { rng: random.new(later_seed) } {
+    simulation.draw_afresh()
     simulation.replace_rule(0, land())
 
     var events = List<Event>()
@@ -68,11 +71,58 @@ fn events_after(calls: [Call], earlier_seed: u32, later_seed: u32) -> List<Event
   }
 }
 
-test "what follows owes nothing to any number that was taken before" (
+test "what follows a fresh draw owes nothing to any number that was taken before" (
   calls: List<Call>,
   seed: u32,
   other_seed: u32,
   later_seed: u32,
 ) {
   expect events_after(calls, seed, later_seed) == events_after(calls, other_seed, later_seed)
+}
+
+// Gives 2^63, 0, 0 and 2^62, and then 2^63 for ever.
+data Script { given: Size = 0 }
+
+Script is Dice {
+  fn roll(edit self) -> u64 {
+    @given += 1
+    match @given {
+      2 | 3 => 0
+      4 => 1 << 62
+      else => 1 << 63
+    }
+  }
+}
+
+fn expect_next(edit simulation: Simulation<Int, Int, Rolls>, site: Int, time: Str) {
+  expect simulation.next_event() is some(event)
+    and event.site == site
+    and event.time.to_fixed(4) == time
+}
+
+test "it throws away two numbers, shown or not, and waits from now" with Dice = Script {} {
+  var simulation = apart(2)
+  if each(true, false) { expect_next(edit simulation, 0, "0.3466") }
+
+  simulation.run_until(0.1)
+  before = (simulation.snapshot(), simulation.candidates())
+  simulation.draw_afresh()
+  expect Dice.given == 4 and simulation.time == 0.1 and simulation.event_count() == 0
+  expect (simulation.snapshot(), simulation.candidates()) == before
+  expect_next(edit simulation, 1, "0.7931")
+}
+
+test "a frozen lattice throws them away too, and keeps the time that it froze"
+    with Dice = Script {} {
+  var simulation = apart(2)
+  if each(true, false) { expect_next(edit simulation, 0, "0.3466") }
+
+  simulation.run_until(0.1)
+  simulation.replace_rules([])
+  simulation.run_until(1.0)
+  simulation.draw_afresh()
+  expect Dice.given == 3 and simulation.status() == :frozen(0.1)
+
+  simulation.replace_rules([land()])
+  expect_next(edit simulation, 1, "1.6931")
 }

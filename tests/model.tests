@@ -246,6 +246,7 @@ fn Trial.expect_next_event(self, shown: Event?, speed: Int) {
 type Action =
   | step
   | ask
+  | draw_afresh
   | pause
   | replace_rules([Kind?; 3])
   | replace_rule(u8, Kind)
@@ -261,6 +262,11 @@ fn Trial.act(edit self, edit simulation: Simulation<Cell, Cell>, action: Action,
       return
     }
     :ask => @expect_next_event(simulation.next_event(), speed)
+    :draw_afresh => {
+      simulation.draw_afresh()
+      _ = (@rng.next(), @rng.next())
+      if @next is not none { @start_waiting() }
+    }
     :pause => {
       @books.pass(@model.states, if @next is some(next) { (next - @books.time) / 2.0 } else { 1.0 })
       simulation.run_until(max(simulation.time, @books.time / F64(speed)))

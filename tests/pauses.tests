@@ -133,7 +133,7 @@ test "with numbers from a port, the event that's shown outlasts a pause, and fir
   }
 }
 
-type Move = step | advance | stop | hurry | refill(u8)
+type Move = step | advance | draw_afresh | stop | hurry | refill(u8)
 type Glance = nothing | ask | pause | snapshots | schedule
 
 // The particles leave so fast that their waits seldom move the clock.
@@ -156,6 +156,7 @@ fn course(seed: u32, moves: [(Glance, Move)]) -> (List<Snapshot<Int, Int>>, u64)
       match move {
         :step => _ = simulation.step()
         :advance => simulation.run_until(now + 0.1)
+        :draw_afresh => simulation.draw_afresh()
         :stop => simulation.replace_rules([])
         :hurry => simulation.replace_rules(hurrying())
         :refill(site) => simulation.set_states([(Int(site % 8), 1)])

@@ -64,6 +64,7 @@ fn next_state(site: Site<Int>) -> Int { (site.state + 1) % state_count }
 type Stage =
   | steps(u8)
   | pause
+  | draw_afresh
   | hold(Scale)
   | speeds([Scale; state_count])
   | speed(Scale)
@@ -86,6 +87,10 @@ fn Ledger.go_through(
     :pause => if simulation.next_event_time() is some(next) and next > simulation.time * 1.000001 {
       simulation.run_until((simulation.time + next) / 2.0)
       @pass_until(simulation.states(), copy @clock, simulation.time)
+    }
+    :draw_afresh => {
+      simulation.draw_afresh()
+      @waited = ExactSum.new()
     }
     :hold(scale) => {
       simulation.replace_rules([])
