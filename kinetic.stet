@@ -191,6 +191,11 @@ pub fn Simulation.next_event(edit self) -> Event? {
     identical(asked, unasked)
   }
 
+  // A fresh draw does the same with or without the question.
+  claim if drawn_afresh(self) is some(asked) and drawn_afresh(old self) is some(unasked) {
+    identical(asked, unasked)
+  }
+
   time = try @next_event_time()
   Candidate { rule, site, neighbor, .. } = @run.peek()
   @origin = proof_only(@run)
@@ -200,6 +205,12 @@ pub fn Simulation.next_event(edit self) -> Event? {
 // Throws away the present wait, and the two numbers that would pick the next event, whether or not
 // it has been shown. Unless the lattice is frozen, a new wait starts at the clock's present time.
 pub fn Simulation.draw_afresh(edit self) {
+  claim identical(@time, old @time) and @run.is_fresh_draw_of(old @run, (old self).now())
+  claim @is_on_course()
+
+  // So `Run.forgets_what_was_shown` applies to it.
+  claim if (old @run).drawn_afresh((old self).now()) is some(then) { identical(@run, then) }
+
   @run.draw_afresh(@now())
   @origin = proof_only(@run)
 }
@@ -677,6 +688,15 @@ fn stepped<S: Owned + Copy + Equal, G: Owned + Copy + Key, R: Owned + Copy + Sou
   var after = simulation
   report = after.step()
   (report, after.run)
+}
+
+// Like `paused`, for a fresh draw.
+fn drawn_afresh<S: Owned + Copy + Equal, G: Owned + Copy + Key, R: Owned + Copy + Source>(
+  simulation: Simulation<S, G, R>,
+) -> Simulation<S, G, R>? {
+  var after = simulation
+  after.draw_afresh()
+  after
 }
 
 // Like `paused`, for the call that makes this change by hand.

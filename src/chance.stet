@@ -50,8 +50,21 @@ pub fn Lookahead.peek_ticket(edit self, total: Weight) -> Weight {
 
 // Uses up the numbers that `draw_ticket` would, whether or not they've been seen.
 pub fn Lookahead.skip_ticket(edit self) {
+  claim @holds_nothing()
+
   _ = @next_bits()
   _ = @next_bits()
+}
+
+pub spec fn Lookahead.holds_nothing(self) -> Bool { @held is :nothing }
+
+// The two hold the same count of numbers, which may differ, and will give the same ones after
+// those.
+pub spec fn Lookahead.differs_only_in_held(self, other: Lookahead<R>) -> Bool {
+  identical(@source, other.source) and match (@held, other.held) {
+    (:nothing, :nothing) | (:one(_), :one(_)) | (:two(_, _), :two(_, _)) => true
+    else => false
+  }
 }
 
 // Half of a 126-bit number. Two products of these can be added in an i128.

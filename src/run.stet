@@ -84,11 +84,22 @@ pub fn Run.peek(edit self) -> Candidate {
 
 // Throws away the wait and the next ticket. Unless the run is frozen, a new wait starts now.
 pub fn Run.draw_afresh(edit self, now: Instant) {
+  claim @is_fresh_draw_of(old self, now)
+
   @source.skip_ticket()
   if @wait is none { return }
 
   @latest = now
   @wait = schedule(@board, now, edit @source)
+}
+
+// A fresh draw has the same outcome, whatever wait and whatever event there were to be shown.
+pub proof fn Run.forgets_what_was_shown(self, other: Run<S, G, R>, now: Instant) {
+  require @differs_only_in_what_is_shown(other)
+
+  claim if @drawn_afresh(now) is some(first) and other.drawn_afresh(now) is some(second) {
+    identical(first, second)
+  }
 }
 
 pub fn Run.replace_rules(edit self, take rules: List<Rule<S>>, now: Instant) {
@@ -208,6 +219,20 @@ pub spec fn Run.differs_only_in_source(self, other: Run<S, G, R>) -> Bool {
   identical(self, Run { ..other, source: @source })
 }
 
+// Only the wait and the source differ, and no number that was seen is still held. The wait began at
+// this instant, unless the run is frozen.
+pub spec fn Run.is_fresh_draw_of(self, before: Run<S, G, R>, now: Instant) -> Bool {
+  identical(self, Run { ..before, latest: @latest, wait: @wait, source: @source })
+    and @source.holds_nothing()
+    and identical(@latest, if before.wait is none { before.latest } else { now })
+}
+
+// The two runs are the same, apart from the wait and the numbers that they've seen early.
+spec fn Run.differs_only_in_what_is_shown(self, other: Run<S, G, R>) -> Bool {
+  identical(self, Run { ..other, wait: @wait, source: @source })
+    and @source.differs_only_in_held(other.source)
+}
+
 // The two runs have the same lattice, rules and groups, and the same tallies from earlier rules.
 pub spec fn Run.has_setup_of(self, other: Run<S, G, R>) -> Bool {
   identical(@board.lattice, other.board.lattice)
@@ -274,5 +299,12 @@ fn stepped<S: Owned + Copy + Equal, G: Owned + Copy + Key, R: Owned + Copy + Sou
 ) -> Run<S, G, R>? {
   var after = run
   _ = after.step()
+  after
+}
+
+// Like `stepped`, for a fresh draw.
+pub fn Run.drawn_afresh(self, now: Instant) -> Run<S, G, R>? {
+  var after = self
+  after.draw_afresh(now)
   after
 }

@@ -80,6 +80,7 @@ fn cross<S: Owned + Copy + Equal, R: Owned + Copy + Source>(full: S, empty: S, t
   var stepped = copy simulation
   shown = stepped.next_event() else panic("it should have an event to show")
   if stepped.step() != :fired(shown) { panic("the event that was shown should have fired") }
+  stepped.draw_afresh()
 
   snapshot = simulation.snapshots_at([0.0, 1.0])[1]
   is_right = snapshot.states == [empty, full]
@@ -107,6 +108,7 @@ fn cross<S: Owned + Copy + Equal, R: Owned + Copy + Source>(full: S, empty: S, t
 fn main() {
   hop = Rule.hop("hop", 0, fixed(_, 1))
   var simulation = kinetic.start(Lattice.new([[1], []]), [1, 0], [hop], Entropy {})
+  simulation.draw_afresh()
   simulation.run_until(100.0)
   if simulation.states() != [0, 1] { panic("it should have hopped") }
 
