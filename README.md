@@ -86,6 +86,7 @@ To test a rate function on a Site that you build by hand, give it `directions: D
 | `start_grouped(lattice, states, rules, source, group_of)` | The same, but counts sites and time by `group_of(state)`. Use it for states that can't be a Map's keys, such as floats, or that rarely repeat. |
 | `step()` | Fires the next event, and returns `:fired(event)` or `:frozen`. |
 | `next_event()` | Returns the event that a step would report, without firing it, or none if the lattice is frozen. |
+| `draw_afresh()` | Throws away the present wait and the next event, and draws a new wait. Call it if you act on what was shown. |
 | `run_until(time)` | Fires every event up to and including that time, unless the clock already shows it. Then it fires nothing. |
 | `snapshots_at(times)` | Runs to each time, and returns a snapshot of each. The times have to be in order. |
 | `snapshot()` | Returns the time, status, states, tallies, populations and time in states. |
@@ -97,7 +98,7 @@ To test a rate function on a Site that you build by hand, give it `directions: D
 
 Each total in `time_in_states` is right to within a few last-place units, at any mix of speeds and however many events there have been. So you can subtract two readings to get one stage's time, to within a few such units of the later reading.
 
-The source is a `random.Rng`, or a type of yours that `is kinetic.Source`. All 64 bits from its `next_bits` have to be random, so join two numbers from a 32-bit generator. It may take them from a port, such as `Random`, but copies of a simulation then share them.
+The source is a `random.Rng`, or a type of yours that `is kinetic.Source`. All 64 bits from its `next_bits` have to be random, so join two numbers from a 32-bit generator. It may take them from a port, such as `Random`, but copies of a simulation then share them. To make those copies independent, see Drawing afresh, below.
 
 A wait can be too short to move the clock, so the next event's time may be the one that the clock already shows. Running to that time fires nothing, whether by hand, for a snapshot or in a schedule. A step fires the event, and so does running to any later time.
 
@@ -107,7 +108,7 @@ An event's cost grows with the number of rules and of links near it, and with th
 
 ## Seeing an event before it fires
 
-`next_event()` gives the next event's `time`, the position of its `rule`, its `site` and, for a rule on pairs, its `neighbor`. That's the event that fires next, unless you make a change first. The clock, the states and the books stay as they are. This program stops just before an atom first leaves the surface, and looks around it:
+`next_event()` gives the next event's `time`, the position of its `rule`, its `site` and, for a rule on pairs, its `neighbor`. That's the event that fires next, unless you make a change or draw afresh first. The clock, the states and the books stay as they are. This program stops just before an atom first leaves the surface, and looks around it:
 
 ```stet
 import local/kinetic { Lattice, Rule, fixed }
@@ -142,9 +143,9 @@ an atom will leave site 766 at time 0.0041
 3798 events have fired, and it touches 3 others
 ```
 
-You can ask at any point, and after a change it answers for the new conditions. It looks up no rates. On a million sites, asking before each step made a run about 6% slower.
+You can ask at any point, and after a change it answers for the new conditions. If its answer leads you to make a change, see Drawing afresh, below. It looks up no rates. On a million sites, asking before each step made a run about 6% slower.
 
-The simulation has to be a `var`, because asking takes the two numbers that pick the event from the source, and holds them until they're needed. The run uses the same numbers in the same order, so asking never changes it. But if something else draws from your source's port, it will find those two gone early.
+The simulation has to be a `var`, because asking takes the two numbers that pick the event from the source, and holds them until they're needed. The run uses the same numbers in the same order, so asking never changes it. But if something else draws from your source's port, such as another simulation, it will find those two gone early, and the numbers may be shared out differently.
 
 ## Changing the conditions
 
@@ -216,11 +217,51 @@ Several changes at one time each follow that table in turn. No event comes betwe
 
 Setting a site costs about as much as an event. Replacing a rule scans the lattice for it, which took about 20 ms for a rule on a million sites, and 100 ms for one on their pairs.
 
+## Drawing afresh
+
+**If you make a change because of what `next_event` or `next_event_time` showed, call `draw_afresh()` too,** just before or just after it. A change goes on using the numbers behind what you saw, and once you've chosen a moment by them, they're no longer random. Without a fresh draw, the next wait can be thousands of times too short, or a rare event certain. A change that you'd have made anyway, such as one in a schedule, doesn't need it.
+
+This program stops just before an atom first leaves the surface, and closes the shutter:
+
+```stet
+import local/kinetic { Lattice, Rule, fixed }
+import random
+
+type Spot = bare | atom
+
+fn main() {
+  surface = Lattice.grid([:wrapped(32), :wrapped(32)])
+  land = Rule.convert("land", Spot.bare, Spot.atom, fixed(_, 200))
+  hop = Rule.hop("hop", Spot.bare, fixed(_, 1000))
+  leave = Rule.convert("leave", Spot.atom, Spot.bare, fixed(_, 1))
+  rules = [land, hop, leave]
+
+  var film = kinetic.start(surface, List.filled(surface.size, Spot.bare), rules, random.new(42))
+  while film.next_event() is some(event) and rules[event.rule].name != "leave" { _ = film.step() }
+
+  film.replace_rules([hop, leave])
+  film.draw_afresh()  // We chose this moment by the event that was shown.
+  Console.print("closed at time {film.time.to_fixed(4)}, with {film.populations()[:atom]} atoms")
+
+  film.run_until(film.time + 0.1)
+  Console.print("{film.tallies()["leave"]} have left by time {film.time.to_fixed(4)}")
+}
+```
+
+```text
+closed at time 0.0041, with 575 atoms
+51 have left by time 0.1041
+```
+
+It throws away the present wait, and the two numbers that would pick the next event, whether or not that event has been shown. Then it takes one number for a new wait, counted from the clock's present time. On a frozen lattice it still throws away those two numbers, but starts no wait, and keeps the time that it froze. The clock, the states, the rules and the books stay as they are, and it looks up no rates.
+
+**To branch independent runs from one moment,** use a source that takes its numbers from a port, and call `draw_afresh()` in each copy. Otherwise the copies all have the same first wait, and if you'd asked first, the same first event. It can't part copies of a `random.Rng`, which all go on to give the same numbers.
+
 ## What's proved
 
 These hold for any lattice and any rate functions, in calls that don't panic. The code is generic, and the proofs are checked with Int and a few other types of state. Those about pauses, `next_event`, `draw_afresh`, `snapshots_at` and `run_schedule` are for a source that uses no ports, such as a `random.Rng`.
 
-Nothing here proves that the odds or the waits come out right, since turning your random numbers into them is only tested. They're known to be wrong in one case. If you make a change because of the event that `next_event` showed, the next wait or the next event can be badly skewed. REVIEWS.md has an example.
+Nothing here proves that the odds or the waits come out right, since turning your random numbers into them is only tested.
 
 ### Lattices and states
 
@@ -269,13 +310,14 @@ These are proved of the code that refreshes the rates. That the rest of a step o
 
 ## What's only tested
 
-- Drawing the ticket and the wait from your random numbers, the clock's arithmetic, time in states, which states are listed, and the order of `candidates` and `tallies`. Runs are compared, event for event, with a slow model that rescans the lattice. They include pauses, asking for the next event, all three changes, and rates up to 2^62. Others are compared with exact results for a lattice gas, an exclusion process and the voter model.
+- Drawing the ticket and the wait from your random numbers, the clock's arithmetic, time in states, which states are listed, and the order of `candidates` and `tallies`. Runs are compared, event for event, with a slow model that rescans the lattice. They include pauses, asking for the next event, fresh draws, all three changes, and rates up to 2^62. Others are compared with exact results for a lattice gas, an exclusion process and the voter model.
 - That time in states is right to within a few last-place units. Drawn runs, with holds of up to 3^62 and rates from 1 to 2^62, are compared with sums that have no rounding. A script runs a million fast events after a day's hold.
 - That pauses, snapshots and `next_event` don't change a run whose source uses a port, and that the event that's shown fires there too. Drawn mixes of pauses, snapshots and other calls have to end as plain steps do, and take just as many numbers from the port. So do snapshots in a schedule, compared with one that takes none.
 - That a change to the same rules or states leaves a run as it was, to the last bit, and that no rule or group sees a state that's overwritten in the same list.
 - Which site, position or change an error names, and how many numbers a change or `next_event` takes from a port.
 - That a step looks up each affected rate just once, and costs far less than a scan. The lookups are counted on a running simulation, and a script times a million sites. The same goes for `set_states`.
-- That `next_event` looks up no rates, and costs no more than a step.
+- That `next_event` and `draw_afresh` look up no rates, and that `next_event` costs no more than a step.
+- That the odds are fair after a fresh draw, over 10,000 runs that stop before a rare event and make a change. And that it parts 1,000 copies which share a port.
 - That `becomes` is only asked where the rate is above 0.
 - `Lattice.grid` and `fixed`. The neighbors and directions of drawn grids are compared with their sites' coordinates.
 - That another project can add the package, and prove and run it with its own states and sources, including ones that use ports.
