@@ -106,10 +106,7 @@ fn Ledger.go_through(
   if stage is not :steps(_) and simulation.total_rate() != total_before { @waited = ExactSum.new() }
 }
 
-test "each total is within a few last-place units of the exact one" (
-  bits: u64,
-  stages: [Stage; 20],
-) {
+fn expect_exact_totals(bits: u64, stages: [Stage]) {
   source = Stuck { bits }
   var simulation = kinetic.start(Lattice.grid([:wrapped(sites)]), List.filled(sites, 0), [], source)
   var ledger = Ledger { clock: ExactSum.new(), waited: ExactSum.new(), time_in: Map() }
@@ -119,6 +116,17 @@ test "each total is within a few last-place units of the exact one" (
       expect last_places_apart(time, ledger.time_in.get(state)?.value() else 0.0) <= 4
     }
   }
+}
+
+test "each total is within a few last-place units of the exact one" (
+  bits: u64,
+  stages: [Stage; 20],
+) {
+  expect_exact_totals(bits, stages)
+}
+
+test "a few fast steps after a short hold add up" {
+  expect_exact_totals(0, [:hold(0), :speed(60), :steps(18)])
 }
 
 test "a total that's too large for a float is infinite, and stays so" {
