@@ -287,7 +287,7 @@ Nothing here proves that the odds or the waits come out right, since turning you
 - A snapshot holds just what `time`, `status`, `states`, `tallies`, `populations` and `time_in_states` return at that moment. Each one from `snapshots_at` is the one that running straight to its time would give.
 - A time is refused exactly when it isn't finite, is before the clock, or is before the previous time in its list. Nothing has run if it's refused.
 - `next_event` shows just what a step then reports, and none exactly when no event is possible. It leaves the clock, the states, the tallies, the populations and the time in states alone.
-- Asking for the next event doesn't change the run, so long as that event fires, or you draw afresh, before you make a change. If a change comes first, that's only tested.
+- Asking for the next event doesn't change the run, so long as that event fires before any change or fresh draw, or your very next call is `draw_afresh`. Otherwise, that's only tested.
 - `draw_afresh` leaves the clock, the states, the rules, the tallies and the populations alone, and a frozen lattice keeps the time that it froze.
 - After `draw_afresh`, a run is the same whatever its wait had been, and whatever numbers `next_event` was holding. How many numbers it takes, and the new wait's length, are only tested.
 
