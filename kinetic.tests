@@ -1,9 +1,6 @@
-type Cell = empty | atom
+import ./tests/helpers { Dice, Rolls, Script, Stuck, apart, half, land }
 
-fn decay(sites: Size, rate: Rate = 1) -> Simulation<Cell, Cell> {
-  rule = Rule.convert("decay", Cell.atom, Cell.empty, fixed(_, rate))
-  start(Lattice.grid([:walled(sites)]), List.filled(sites, Cell.atom), [rule], random.new(1))
-}
+type Cell = empty | atom
 
 test "there has to be one state for each site" {
   states = List.filled(each(2, 4), Cell.atom)
@@ -17,22 +14,22 @@ test "there has to be one state for each site" {
 }
 
 test "a lattice freezes with its last possible event, and then stays as it is" {
-  var simulation = decay(3)
+  var simulation = apart([0, 0, 0], [land()], random.new(1))
   for left in reverse 1..=3 {
     expect simulation.status() == :running and simulation.total_rate() == left
     expect simulation.step() is :fired(event)
       and event.time == simulation.time
-      and simulation.state(event.site) == :empty
+      and simulation.state(event.site) == 1
   }
 
   last_time = simulation.time
   expect simulation.step() == :frozen and simulation.time == last_time
   expect simulation.status() == :frozen(last_time) and simulation.candidates() == []
-  expect simulation.states() == [:empty, :empty, :empty] and simulation.event_count() == 3
+  expect simulation.states() == [1, 1, 1] and simulation.event_count() == 3
 }
 
 test "a lattice with no sites, or with only rates of 0, is frozen from the start" {
-  var simulation = each(decay(0), decay(3, rate: 0))
+  var simulation = each(apart([], [land()], Stuck {}), apart([0, 0, 0], [land(0)], Stuck {}))
   expect simulation.status() == :frozen(0.0) and simulation.step() == :frozen
 }
 
@@ -49,24 +46,15 @@ test "rules that share a name share a tally" {
 }
 
 test "the total rate can be larger than an Int" {
-  var simulation = decay(4, rate: Int.max_value())
+  var simulation = apart([0, 0, 0, 0], [land(Int.max_value())], random.new(1))
   expect simulation.total_rate() == 4 * i128(Int.max_value())
   while simulation.step() is :fired(event) { expect event.time > 0.0 }
   expect simulation.event_count() == 4
 }
 
-data Script { numbers: List<u64> }
-
-Script is Source {
-  fn next_bits(edit self) -> u64 { @numbers.remove(0) }
-}
-
-test "the supplied numbers decide the wait, and then the event" {
-  half = u64(1 << 63)
-  script = Script { numbers: [half, u64.max_value(), 0, half, 0, 0] }
-  rule = Rule.convert("decay", Cell.atom, Cell.empty, fixed(_, 5))
-  var simulation = start(Lattice.new([[], []]), [Cell.atom, Cell.atom], [rule], script)
-
+test "the supplied numbers decide the wait, and then the event"
+    with Dice = Script { numbers: [half, u64.max_value(), 0, half, 0, 0] } {
+  var simulation = apart([0, 0], [land(5)], Rolls {})
   expect simulation.step() is :fired(first)
     and first.site == 1
     and (first.time - 2.0.ln() / 10.0).abs() < 1e-15
@@ -74,12 +62,14 @@ test "the supplied numbers decide the wait, and then the event" {
   expect simulation.step() is :fired(second)
     and second.site == 0
     and (second.time - 2.0.ln() * (0.1 + 0.2)).abs() < 1e-15
+
+  expect Dice.given == 6
 }
 
-test "a lattice that's frozen from the start takes no numbers" {
-  var simulation = start(Lattice.new([[]]), [Cell.atom], [], Script { numbers: [] })
+test "a lattice that's frozen from the start takes no numbers" with Dice = Script {} {
+  var simulation = apart([0], [], Rolls {})
   simulation.run_until(1.0)
-  expect simulation.step() == :frozen
+  expect simulation.step() == :frozen and Dice.given == 0
 }
 
 // Atoms hop around a ring until they've all evaporated, which takes until about time 3.
@@ -112,14 +102,15 @@ test "a snapshot shows what plain steps had done by its time" (seed: u32, ticks:
 }
 
 test "an event at exactly the time of a snapshot is in it" {
-  var simulation = decay(2)
+  var simulation = apart([0, 0], [land()], random.new(1))
   time = simulation.next_event_time() else panic("it isn't frozen")
   snapshots = simulation.snapshots_at([0.0, F64.from_bits(time.bits() - 1), time, time])
-  expect snapshots.map(snapshot => snapshot.tallies["decay"]) == [0, 0, 1, 1]
+  expect snapshots.map(snapshot => snapshot.tallies["land"]) == [0, 0, 1, 1]
 }
 
 test "the clock runs on after the lattice freezes" {
-  var stepped = decay(3), simulation = decay(3)
+  var simulation = apart([0, 0, 0], [land()], random.new(1))
+  var stepped = copy simulation
   while stepped.step() is :fired(_) {}
 
   simulation.run_until(1e300)
@@ -141,7 +132,7 @@ test "a time in the past, or one that isn't finite, is refused before anything r
 }
 
 test "a time that's out of order is explained" {
-  var simulation = decay(1), message = ""
+  var simulation = apart([0], [land()], random.new(1)), message = ""
   _ = simulation.snapshots_at([2.0, 1.5]) catch e { message = "{e}" }
   expect message == "can't run until 1.5: it has to be a finite time from 2 on"
 
@@ -151,14 +142,13 @@ test "a time that's out of order is explained" {
 }
 
 test "time in a state includes the time since the last event" {
-  var simulation = decay(1)
+  var simulation = apart([0], [land()], random.new(1))
   lifetime = simulation.next_event_time() else panic("it isn't frozen")
   snapshots = simulation.snapshots_at([lifetime / 2.0, 100.0])
-  expect snapshots[0].time_in_states == Map.of_pairs([(Cell.atom, lifetime / 2.0)])
-  expect snapshots[1].time_in_states
-    == Map.of_pairs([(Cell.atom, lifetime), (Cell.empty, 100.0 - lifetime)])
+  expect snapshots[0].time_in_states == Map.of_pairs([(0, lifetime / 2.0)])
+  expect snapshots[1].time_in_states == Map.of_pairs([(0, lifetime), (1, 100.0 - lifetime)])
 
-  expect snapshots[1].populations == Map.of_pairs([(Cell.atom, 0), (Cell.empty, 1)])
+  expect snapshots[1].populations == Map.of_pairs([(0, 0), (1, 1)])
 }
 
 test "a state that's too brief to move the clock still gets its time" {

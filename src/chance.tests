@@ -1,8 +1,4 @@
-data Stuck { bits: u64 }
-
-Stuck is Source {
-  fn next_bits(edit self) -> u64 { @bits }
-}
+import ../tests/helpers { Stuck }
 
 fn ticket_for(bits: u64, total: Weight) -> Weight {
   var source = Stuck { bits }

@@ -1,58 +1,18 @@
 // Checks changes of the rules and the states during a run.
 
 import kinetic {
-  BadPosition, BadSite, Lattice, Pair, Rate, Rule, Simulation, Site, Snapshot, Source, Status,
-  fixed,
+  BadPosition, BadSite, Lattice, Rate, Rule, Simulation, Site, Snapshot, Source, Status, fixed,
 }
 import random
-
-// Every number is 2^63, so each wait is ln 2 over the total rate. The port counts them.
-port Halves {
-  draw() -> u64
+import ./helpers {
+  Dice, Rolls, Script, Spot, apart, convert, crystal_rules, frozen_since, land, next_time,
+  on_a_surface, rounded, same_state,
 }
 
-data Counter { given: Int = 0 }
-
-Counter is Halves {
-  fn draw(edit self) -> u64 {
-    @given += 1
-    1 << 63
-  }
-}
-
-data Draws {}
-
-Draws is Source {
-  fn next_bits(edit self) -> u64 { Halves.draw() }
-}
-
-with Halves = Counter {}
-
-fn convert(name: Str, from: Int, to: Int, rate: Rate = 1) -> Rule<Int> {
-  Rule.convert(name, from, to, fixed(_, rate))
-}
-
-// Starts with sites that hold 0, and have no neighbors.
-fn apart(sites: Size, rules: [Rule<Int>]) -> Simulation<Int, Int, Draws> {
-  kinetic.start(
-    Lattice.new(List.filled(sites, List<Int>())),
-    List.filled(sites, 0),
-    rules,
-    Draws {},
-  )
-}
-
-// Compares times to four places.
-fn is_about(time: F64?, expected: F64) -> Bool {
-  time is some(exact) and exact.to_fixed(4) == expected.to_fixed(4)
-}
-
-fn frozen_since(status: Status) -> F64? {
-  if status is :frozen(since) { since } else { none }
-}
+with Dice = Script {}
 
 // Replaces a simulation's only rule, in each of the two ways.
-fn replace_only_rule(edit simulation: Simulation<Int, Int, Draws>, rule: Rule<Int>) {
+fn replace_only_rule(edit simulation: Simulation<Int, Int, Rolls>, rule: Rule<Int>) {
   if each(true, false) {
     simulation.replace_rule(0, rule)
   } else {
@@ -61,58 +21,57 @@ fn replace_only_rule(edit simulation: Simulation<Int, Int, Draws>, rule: Rule<In
 }
 
 test "a new total rate takes one number, for a wait that's counted from the change" {
-  var simulation = apart(1, [convert("grow", 0, 1)])
-  expect is_about(simulation.next_event_time(), 0.6931)
+  var simulation = apart([0], [land()], Rolls {})
+  expect next_time(simulation) == 0.6931
 
   simulation.run_until(0.5)
-  replace_only_rule(edit simulation, convert("grow", 0, 1, rate: 10))
-  expect is_about(simulation.next_event_time(), 0.5693) and Halves.given == 2
+  replace_only_rule(edit simulation, land(10))
+  expect next_time(simulation) == 0.5693 and Dice.given == 2
 
   simulation.run_until(1.0)
-  expect is_about(frozen_since(simulation.status()), 0.5693)
-  expect is_about(simulation.time_in_states()[0], 0.5693)
-  expect is_about(simulation.time_in_states()[1], 0.4307)
+  expect frozen_since(simulation.status()) == 0.5693
+  expect rounded(simulation.time_in_states()[0]) == 0.5693
+  expect rounded(simulation.time_in_states()[1]) == 0.4307
 }
 
 test "at the same total rate, the next event keeps its time, and goes by the new rules" {
-  var simulation = apart(1, [convert("grow", 0, 1)])
+  var simulation = apart([0], [land()], Rolls {})
   simulation.run_until(0.5)
   replace_only_rule(edit simulation, convert("fade", 0, 2))
-  expect is_about(simulation.next_event_time(), 0.6931) and Halves.given == 1
+  expect next_time(simulation) == 0.6931 and Dice.given == 1
 
   simulation.run_until(1.0)
   expect simulation.states() == [2]
-  expect simulation.tallies().into_list() == [("grow", 0), ("fade", 1)]
+  expect simulation.tallies().into_list() == [("land", 0), ("fade", 1)]
 }
 
 test "several changes at one time each take a number in turn, even if they cancel out" {
-  var simulation = apart(1, [convert("grow", 0, 1)])
+  var simulation = apart([0], [land()], Rolls {})
   simulation.run_until(0.5)
-  simulation.replace_rules([convert("grow", 0, 1, rate: 2)])
+  simulation.replace_rules([land(2)])
   simulation.replace_rules([])
-  expect simulation.status() == :frozen(0.5) and Halves.given == 2
+  expect simulation.status() == :frozen(0.5) and Dice.given == 2
 
-  simulation.replace_rules([convert("grow", 0, 1)])
-  expect is_about(simulation.next_event_time(), 1.1931) and Halves.given == 3
+  simulation.replace_rules([land()])
+  expect next_time(simulation) == 1.1931 and Dice.given == 3
 }
 
 test "asking takes two numbers early, which a change can use, and none while it's frozen" {
-  var simulation = apart(1, [])
-  expect simulation.next_event() is none and Halves.given == 0
+  var simulation = apart([0], [], Rolls {})
+  expect simulation.next_event() is none and Dice.given == 0
 
-  simulation.replace_rules([convert("grow", 0, 1)])
+  simulation.replace_rules([land()])
   for _ in 0..2 {
-    expect simulation.next_event() is not none and Halves.given == 3
+    expect simulation.next_event() is not none and Dice.given == 3
   }
 
-  simulation.replace_rules([convert("grow", 0, 1, rate: 2)])
-  expect Halves.given == 3
-  expect simulation.step() is :fired(_) and Halves.given == 4
+  simulation.replace_rules([land(2)])
+  expect Dice.given == 3
+  expect simulation.step() is :fired(_) and Dice.given == 4
 }
 
 test "tallies carry on by name, and a lattice that stays frozen keeps its time" {
-  land = convert("land", 0, 1)
-  var simulation = apart(4, [land])
+  var simulation = apart([0, 0, 0, 0], [land()], Rolls {})
   simulation.run_until(0.5)
   expect simulation.states() == [0, 1, 1, 0]
 
@@ -123,14 +82,14 @@ test "tallies carry on by name, and a lattice that stays frozen keeps its time" 
   simulation.replace_rules([convert("never", 5, 6)])
   expect simulation.status() == :frozen(0.5)
 
-  simulation.replace_rules([convert("leave", 1, 2), land, land])
+  simulation.replace_rules([convert("leave", 1, 2), land(), land()])
   while simulation.step() is :fired(_) {}
   expect simulation.tallies().into_list() == [("land", 4), ("never", 0), ("leave", 4)]
   expect simulation.event_count() == 8
 }
 
 test "a new name is listed last, wherever its rule is" {
-  var simulation = apart(1, [convert("first", 0, 1), convert("second", 1, 2)])
+  var simulation = apart([0], [convert("first", 0, 1), convert("second", 1, 2)], Rolls {})
   _ = simulation.step()
   simulation.replace_rule(0, convert("third", 2, 3))
   while simulation.step() is :fired(_) {}
@@ -138,7 +97,7 @@ test "a new name is listed last, wherever its rule is" {
 }
 
 test "a position that doesn't exist is refused, and nothing changes" {
-  var simulation = apart(3, [convert("grow", 0, 1)])
+  var simulation = apart([0, 0, 0], [land()], Rolls {})
   before = (simulation.snapshot(), simulation.candidates(), simulation.next_event_time())
 
   position = each(1, -1, Int.max_value(), Int.min_value())
@@ -146,31 +105,30 @@ test "a position that doesn't exist is refused, and nothing changes" {
     and e == BadPosition { position, rules: 1 }
 
   expect (simulation.snapshot(), simulation.candidates(), simulation.next_event_time()) == before
-  expect Halves.given == 1
+  expect Dice.given == 1
   expect "{BadPosition { position: -1, rules: 1 }}"
     == "there's no rule at position -1: the list has 1 rule"
 }
 
 test "setting a site wakes a frozen lattice" {
   spread = Rule.react("spread", (1, 0), (1, 1), fixed(_, 1))
-  var simulation = kinetic.start(Lattice.grid([:walled(3)]), [0, 0, 0], [spread], Draws {})
+  var simulation = kinetic.start(Lattice.grid([:walled(3)]), [0, 0, 0], [spread], Rolls {})
   expect simulation.status() == :frozen(0.0)
 
   simulation.run_until(10.0)
   simulation.set_states([(0, 1)])
   expect simulation.status() == :running and simulation.event_count() == 0
-  expect is_about(simulation.next_event_time(), 10.6931)
+  expect next_time(simulation) == 10.6931
 
   simulation.run_until(20.0)
-  expect is_about(frozen_since(simulation.status()), 11.3863)
+  expect frozen_since(simulation.status()) == 11.3863
   expect simulation.tallies()["spread"] == 2
-  expect is_about(simulation.time_in_states()[0], 32.0794)
-  expect is_about(simulation.time_in_states()[1], 27.9206)
+  expect rounded(simulation.time_in_states()[0]) == 32.0794
+  expect rounded(simulation.time_in_states()[1]) == 27.9206
 }
 
 test "after a change, events give their rules' positions in the new list" {
-  land = convert("land", 0, 1)
-  var simulation = apart(4, [land])
+  var simulation = apart([0, 0, 0, 0], [land()], Rolls {})
   simulation.run_until(0.5)
   expect simulation.states() == [0, 1, 1, 0]
 
@@ -182,18 +140,18 @@ test "after a change, events give their rules' positions in the new list" {
   expect simulation.status() == :frozen(0.5)
 
   simulation.run_until(2.0)
-  simulation.replace_rules([convert("leave", 1, 2), land])
+  simulation.replace_rules([convert("leave", 1, 2), land()])
   expect simulation.tallies().into_list() == [("land", 2), ("leave", 0)]
 
   var fired = List<(Int, Int)>()
   while simulation.step() is :fired(event) { fired.push((event.rule, event.site)) }
   expect fired == [(0, 2), (0, 1), (1, 3), (0, 3), (0, 0)]
-  expect is_about(frozen_since(simulation.status()), 3.7906)
-  expect simulation.tallies().into_list() == [("land", 3), ("leave", 4)] and Halves.given == 22
+  expect frozen_since(simulation.status()) == 3.7906
+  expect simulation.tallies().into_list() == [("land", 3), ("leave", 4)] and Dice.given == 22
 }
 
 test "if a site is listed twice, the last one wins, and the other is never listed" {
-  var simulation = apart(3, [convert("grow", 0, 1)])
+  var simulation = apart([0, 0, 0], [land()], Rolls {})
   simulation.set_states([(1, 7), (1, 2)])
   expect simulation.states() == [0, 2, 0]
   expect simulation.populations() == Map.of_pairs([(0, 2), (2, 1)])
@@ -201,7 +159,7 @@ test "if a site is listed twice, the last one wins, and the other is never liste
 }
 
 test "an empty list of states changes nothing, and nor does one with a bad site" {
-  var simulation = apart(3, [convert("grow", 0, 1)])
+  var simulation = apart([0, 0, 0], [land()], Rolls {})
   before = (simulation.snapshot(), simulation.candidates(), simulation.next_event_time())
 
   simulation.set_states([])
@@ -210,7 +168,7 @@ test "an empty list of states changes nothing, and nor does one with a bad site"
     and e == BadSite { site, sites: 3 }
 
   expect (simulation.snapshot(), simulation.candidates(), simulation.next_event_time()) == before
-  expect Halves.given == 1
+  expect Dice.given == 1
   expect "{BadSite { site: 3, sites: 3 }}" == "there's no site 3: the lattice has 3 sites"
 }
 
@@ -218,8 +176,6 @@ fn if_all_agree(site: Site<Int>) -> Rate {
   if site.count(site.state) != site.neighbors.size { panic("a rule saw a change half made") }
   1
 }
-
-fn same_state(site: Site<Int>) -> Int { site.state }
 
 fn is_even(state: Int) -> Bool {
   if state == 7 { panic("the books saw a state that was overwritten") }
@@ -229,7 +185,7 @@ fn is_even(state: Int) -> Bool {
 test "sites are set all at once, as rules and groups see it" {
   ring = Lattice.grid([:wrapped(3)])
   rule = Rule.on_site("stay", same_state, if_all_agree)
-  var simulation = kinetic.start_grouped(ring, [0, 0, 0], [rule], Draws {}, is_even)
+  var simulation = kinetic.start_grouped(ring, [0, 0, 0], [rule], Rolls {}, is_even)
   simulation.run_until(1.0)
   simulation.set_states([(0, 7), (1, 3), (2, 3), (0, 3)])
   expect simulation.populations() == Map.of_pairs([(true, 0), (false, 3)])
@@ -239,7 +195,7 @@ test "sites are set all at once, as rules and groups see it" {
 }
 
 test "a site takes the state that it's given, even if that's equal to the one that it has" {
-  var simulation = kinetic.start_grouped(Lattice.new([[]]), [0.0], [], Draws {}, is_nan)
+  var simulation = kinetic.start_grouped(Lattice.new([[]]), [0.0], [], Rolls {}, is_nan)
   simulation.set_states([(0, -0.0)])
   expect simulation.state(0).bits() == (-0.0).bits()
 }
@@ -248,8 +204,8 @@ fn is_nan(state: F64) -> Bool { state.is_nan() }
 
 // After a step, the clock's reading is rounded by far more than these visits last.
 test "a change just after an event is made at that event's own instant" {
-  flicker = [convert("land", 0, 1), convert("leave", 2, 0, rate: 1_000_000_000_000_000_000)]
-  var simulation = kinetic.start(Lattice.new([[]]), [0], flicker, random.new(1))
+  flicker = [land(), convert("leave", 2, 0, rate: 1_000_000_000_000_000_000)]
+  var simulation = apart([0], flicker, random.new(1))
   for _ in 0..10_000 {
     _ = simulation.step()
     simulation.set_states([(0, 2)])
@@ -262,10 +218,10 @@ test "a change just after an event is made at that event's own instant" {
 }
 
 // At time 1, a change starts a wait that's too short to move the clock.
-fn hurried(sites: Size) -> Simulation<Int, Int, Draws> {
-  var simulation = apart(sites, [])
+fn hurried(sites: Size) -> Simulation<Int, Int, Rolls> {
+  var simulation = apart(List.filled(sites, 0), [], Rolls {})
   simulation.run_until(1.0)
-  simulation.replace_rules([convert("grow", 0, 1, rate: 1 << 62)])
+  simulation.replace_rules([land(1 << 62)])
   simulation
 }
 
@@ -290,7 +246,7 @@ test "an event isn't due at the time of the change that started its wait" {
 }
 
 test "each kind of change can start a wait that isn't due, even at an event's own time" {
-  var simulation = apart(1, [convert("grow", 0, 1), convert("fade", 2, 3, rate: 1 << 62)])
+  var simulation = apart([0], [land(), convert("fade", 2, 3, rate: 1 << 62)], Rolls {})
   _ = simulation.step()
   match each("rules", "rule", "states") {
     "rules" => simulation.replace_rules([convert("fade", 1, 3, rate: 1 << 62)])
@@ -330,24 +286,12 @@ test "a change that keeps the total rate doesn't alter whether the next event is
   expect simulation.states() == [2, 2]
 }
 
-type Spot = bare | atom
-
-fn hop_rate(pair: Pair<Spot>) -> Rate {
-  if pair.from.count(:atom) == 0 { 1000 } else { 0 }
-}
-
 test "changes to the same rules and states leave the first example's crystal as it was" {
-  surface = Lattice.grid([:wrapped(32), :wrapped(32)])
-  rules: List<Rule<Spot>> = [
-    Rule.convert("land", :bare, :atom, fixed(_, 1)),
-    Rule.hop("hop", :bare, hop_rate),
-  ]
-
-  var crystal = kinetic.start(surface, List.filled(surface.size, Spot.bare), rules, random.new(42))
+  var crystal = on_a_surface(crystal_rules())
   var snapshots = List<Snapshot<Spot, Spot>>()
   for (change_time, snapshot_times) in [(0.05, [0.1].list()), (0.5, [1.0, 50.0].list())] {
     crystal.run_until(change_time)
-    crystal.replace_rules(rules)
+    crystal.replace_rules(crystal_rules())
     crystal.set_states([(0, crystal.state(0))])
     snapshots.append(crystal.snapshots_at(snapshot_times))
   }
@@ -385,7 +329,7 @@ test "a schedule fires nothing before a change at the clock's own time" {
   var simulation = hurried(3)
   _ = simulation.step()
   snapshots = simulation.run_schedule([(1.0, :replace_rules([]))], [1.0, 2.0])
-  expect snapshots.map(snapshot => (snapshot.states, snapshot.status, snapshot.tallies["grow"]))
+  expect snapshots.map(snapshot => (snapshot.states, snapshot.status, snapshot.tallies["land"]))
     == List.filled(2, ([0, 1, 0].list(), Status.frozen(1.0), 1))
 }
 
@@ -411,9 +355,9 @@ test "a film that's warmed after a day, stepped once and frozen has had one even
 test "at ordinary rates, the next event's time is often the clock's own" {
   total = Int(warmed_film(600.0).total_rate())
   stuck = List.filled_by(1000, seed => seed).count(seed => {
-    var site = kinetic.start(Lattice.new([[]]), [0], [], random.new(seed))
+    var site = apart([0], [], random.new(seed))
     site.run_until(600.0)
-    site.replace_rules([convert("grow", 0, 1, rate: total)])
+    site.replace_rules([land(total)])
     site.next_event_time() == site.time
   })
 

@@ -1,7 +1,8 @@
 // Checks that a direction means the same at every site, including beside a wall.
 
-import kinetic { Axis, Candidate, Directions, Lattice, Pair, Rate, Rule, Site, fixed }
+import kinetic { Axis, Candidate, Directions, Lattice, Pair, Rate, Rule, Site }
 import random
+import ./helpers { same_state }
 
 fn toward(pair: Pair<Int>, direction: Int, rate: Rate) -> Rate {
   if pair.direction == direction { rate } else { 0 }
@@ -140,8 +141,6 @@ fn report_to(pair: Pair<Int>, direction: Int) -> Rate { report(pair.to, directio
 fn reported(event: Candidate) -> Int? {
   if event.rate == 1 { none } else { event.rate - 2 }
 }
-
-fn same_state(site: Site<Int>) -> Int { site.state }
 
 // Returns what each site sees in this direction.
 fn seen(lattice: Lattice, states: [Int], direction: Int) -> List<Int?> {

@@ -1,35 +1,12 @@
 // Checks that drawing afresh gives a wait and a next event that owe nothing to what was shown.
 
-import kinetic { Event, Lattice, Rate, Rule, Simulation, Source, fixed }
+import kinetic { Event }
 import random
-
-port Dice {
-  roll() -> u64
-}
-
-data Rolls {}
-
-Rolls is Source {
-  fn next_bits(edit self) -> u64 { Dice.roll() }
-}
-
-data Shaker { rng: random.Rng }
-
-Shaker is Dice {
-  fn roll(edit self) -> u64 { @rng.next() }
-}
-
-fn land(rate: Rate = 1) -> Rule<Int> { Rule.convert("land", 0, 1, fixed(_, rate)) }
-
-// Starts with land, on sites that hold 0 and have no neighbors.
-fn apart(sites: Size) -> Simulation<Int, Int, Rolls> {
-  lattice = Lattice.new(List.filled(sites, List<Int>()))
-  kinetic.start(lattice, List.filled(sites, 0), [land()], Rolls {})
-}
+import ./helpers { Dice, Rolls, Script, Shaker, apart, half, land, shown }
 
 test "copies that share a port part ways when they draw afresh"
     with Dice = Shaker { rng: random.new(1) } {
-  var original = apart(100), sites = Set<Int>(), times = Set<u64>()
+  var original = apart([0; 100], [land()], Rolls {}), sites = Set<Int>(), times = Set<u64>()
   _ = original.next_event()
   for _ in 0..1000 {
     var branch = copy original
@@ -49,7 +26,7 @@ type Call = ask | rate(SmallRate) | set_site(u8, Bool)
 // events.
 fn events_after(calls: [Call], earlier_seed: u32, later_seed: u32) -> List<Event> {
   var simulation = with Dice = Shaker { rng: random.new(earlier_seed) } {
-    var simulation = apart(6)
+    var simulation = apart([0; 6], [land()], Rolls {})
     for call in calls {
       match call {
         :ask => _ = simulation.next_event()
@@ -80,42 +57,30 @@ test "what follows a fresh draw owes nothing to any number that was taken before
   expect events_after(calls, seed, later_seed) == events_after(calls, other_seed, later_seed)
 }
 
-// Gives 2^63, 0, 0 and 2^62, and then 2^63 for ever.
-data Script { given: Size = 0 }
+// After the first wait, two numbers pick site 0. The next is for a longer wait.
+fn first_site_script() -> Script { Script { numbers: [half, 0, 0, 1 << 62] } }
 
-Script is Dice {
-  fn roll(edit self) -> u64 {
-    @given += 1
-    match @given {
-      2 | 3 => 0
-      4 => 1 << 62
-      else => 1 << 63
-    }
+test "it throws away two numbers, shown or not, and waits from now"
+    with Dice = first_site_script() {
+  var simulation = apart([0, 0], [land()], Rolls {})
+  if each(true, false) {
+    expect shown(edit simulation) == Event { time: 0.3466, rule: 0, site: 0, neighbor: none }
   }
-}
-
-fn expect_next(edit simulation: Simulation<Int, Int, Rolls>, site: Int, time: Str) {
-  expect simulation.next_event() is some(event)
-    and event.site == site
-    and event.time.to_fixed(4) == time
-}
-
-test "it throws away two numbers, shown or not, and waits from now" with Dice = Script {} {
-  var simulation = apart(2)
-  if each(true, false) { expect_next(edit simulation, 0, "0.3466") }
 
   simulation.run_until(0.1)
   before = (simulation.snapshot(), simulation.candidates())
   simulation.draw_afresh()
   expect Dice.given == 4 and simulation.time == 0.1 and simulation.event_count() == 0
   expect (simulation.snapshot(), simulation.candidates()) == before
-  expect_next(edit simulation, 1, "0.7931")
+  expect shown(edit simulation) == Event { time: 0.7931, rule: 0, site: 1, neighbor: none }
 }
 
 test "a frozen lattice throws them away too, and keeps the time that it froze"
-    with Dice = Script {} {
-  var simulation = apart(2)
-  if each(true, false) { expect_next(edit simulation, 0, "0.3466") }
+    with Dice = first_site_script() {
+  var simulation = apart([0, 0], [land()], Rolls {})
+  if each(true, false) {
+    expect shown(edit simulation) == Event { time: 0.3466, rule: 0, site: 0, neighbor: none }
+  }
 
   simulation.run_until(0.1)
   simulation.replace_rules([])
@@ -124,5 +89,5 @@ test "a frozen lattice throws them away too, and keeps the time that it froze"
   expect Dice.given == 3 and simulation.status() == :frozen(0.1)
 
   simulation.replace_rules([land()])
-  expect_next(edit simulation, 1, "1.6931")
+  expect shown(edit simulation) == Event { time: 1.6931, rule: 0, site: 1, neighbor: none }
 }

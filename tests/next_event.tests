@@ -1,30 +1,10 @@
 // Checks that the next event is shown before it fires.
 
-import kinetic { Event, Lattice, Pair, Rate, Rule, Simulation, Source, fixed }
-import random
-
-// Every number is 2^63, so each wait is ln 2 over the total rate, and the middle ticket wins.
-data Halves {}
-
-Halves is Source {
-  fn next_bits(edit self) -> u64 { 1 << 63 }
-}
-
-fn land(rate: Rate = 1) -> Rule<Int> { Rule.convert("land", 0, 1, fixed(_, rate)) }
-
-// Starts with sites that have no neighbors.
-fn apart(states: [Int], rules: [Rule<Int>]) -> Simulation<Int, Int, Halves> {
-  kinetic.start(Lattice.new(List.filled(states.size, List<Int>())), states, rules, Halves {})
-}
-
-// Returns the next event, with its time rounded to four places.
-fn shown(edit simulation: Simulation<Int, Int, Halves>) -> Event? {
-  event = try simulation.next_event()
-  Event { ..event, time: (event.time * 1e4).round() / 1e4 }
-}
+import kinetic { Event, Lattice, Rule, fixed }
+import ./helpers { Stuck, apart, crystal_rules, land, on_a_surface, shown }
 
 test "asking shows the event that a step then reports, and leaves everything as it is" {
-  var simulation = apart([0, 0, 0, 0], [land()])
+  var simulation = apart([0, 0, 0, 0], [land()], Stuck {})
   before = simulation.snapshot()
   for _ in 0..3 {
     expect shown(edit simulation) == Event { time: 0.1733, rule: 0, site: 2, neighbor: none }
@@ -38,7 +18,7 @@ test "asking shows the event that a step then reports, and leaves everything as 
 }
 
 test "the same event is shown until the clock reaches it" {
-  var simulation = apart([0, 0, 0, 0], [land()])
+  var simulation = apart([0, 0, 0, 0], [land()], Stuck {})
   for time in [0.5, 0.7] {
     simulation.run_until(time)
     expect shown(edit simulation) == Event { time: 0.7509, rule: 0, site: 3, neighbor: none }
@@ -50,7 +30,7 @@ test "the same event is shown until the clock reaches it" {
 
 test "an event on a pair is shown with its neighbor" {
   hop = Rule.hop("hop", 0, fixed(_, 2))
-  var simulation = kinetic.start(Lattice.grid([:walled(3)]), [0, 1, 0], [hop], Halves {})
+  var simulation = kinetic.start(Lattice.grid([:walled(3)]), [0, 1, 0], [hop], Stuck {})
   expect shown(edit simulation) == Event { time: 0.1733, rule: 0, site: 1, neighbor: 2 }
 
   _ = simulation.step()
@@ -58,7 +38,7 @@ test "an event on a pair is shown with its neighbor" {
 }
 
 test "a frozen lattice shows none, until a change wakes it" {
-  var simulation = apart([1, 1], [land()])
+  var simulation = apart([1, 1], [land()], Stuck {})
   expect simulation.next_event() is none
 
   simulation.run_until(10.0)
@@ -67,7 +47,7 @@ test "a frozen lattice shows none, until a change wakes it" {
 }
 
 test "after a change, it answers for the new conditions" {
-  var simulation = apart([0, 0, 1], [land()])
+  var simulation = apart([0, 0, 1], [land()], Stuck {})
   expect shown(edit simulation) == Event { time: 0.3466, rule: 0, site: 1, neighbor: none }
 
   simulation.run_until(0.1)
@@ -79,7 +59,7 @@ test "after a change, it answers for the new conditions" {
 }
 
 test "an event that isn't due at a change's own time is shown at that time" {
-  var simulation = apart([0], [])
+  var simulation = apart([0], [], Stuck {})
   simulation.run_until(1.0)
   simulation.replace_rules([land(1 << 62)])
   event = Event { time: 1.0, rule: 0, site: 0, neighbor: none }
@@ -89,20 +69,8 @@ test "an event that isn't due at a change's own time is shown at that time" {
   expect simulation.next_event() == event and simulation.step() == :fired(event)
 }
 
-type Spot = bare | atom
-
-fn hop_rate(pair: Pair<Spot>) -> Rate {
-  if pair.from.count(:atom) == 0 { 1000 } else { 0 }
-}
-
 test "each step of the first example's crystal reports the event that was shown" {
-  surface = Lattice.grid([:wrapped(32), :wrapped(32)])
-  rules: List<Rule<Spot>> = [
-    Rule.convert("land", :bare, :atom, fixed(_, 1)),
-    Rule.hop("hop", :bare, hop_rate),
-  ]
-
-  var crystal = kinetic.start(surface, List.filled(surface.size, Spot.bare), rules, random.new(42))
+  var crystal = on_a_surface(crystal_rules())
   while crystal.next_event() is some(event) { expect crystal.step() == :fired(event) }
   expect crystal.event_count() == 4735 and crystal.step() == :frozen
 }

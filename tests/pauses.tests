@@ -2,24 +2,9 @@
 // from a port. A copy of such a source shares its numbers, so even one that's taken from a copy is
 // missed by the run.
 
-import kinetic { Change, Lattice, Rule, Simulation, Snapshot, Source, fixed }
+import kinetic { Change, Lattice, Rule, Simulation, Snapshot, fixed }
 import random
-
-port Dice {
-  roll() -> u64
-}
-
-data Shaker { rng: random.Rng }
-
-Shaker is Dice {
-  fn roll(edit self) -> u64 { @rng.next() }
-}
-
-data Rolls {}
-
-Rolls is Source {
-  fn next_bits(edit self) -> u64 { Dice.roll() }
-}
+import ./helpers { Dice, Rolls, Shaker, convert }
 
 fn on_a_ring(rules: [Rule<Int>]) -> Simulation<Int, Int, Rolls> {
   kinetic.start(Lattice.grid([:wrapped(8)]), [1, 1, 1, 0, 0, 0, 0, 0], rules, Rolls {})
@@ -41,9 +26,7 @@ test "a run from a port ends the same way, with or without stops"
 type Call = pause(u8) | snapshots(u8, u8) | look | ask | step
 
 // Hops go on until the particles have all left, which takes until about time 2.
-fn leaking() -> List<Rule<Int>> {
-  [Rule.hop("hop", 0, fixed(_, 3)), Rule.convert("leave", 1, 0, fixed(_, 1))]
-}
+fn leaking() -> List<Rule<Int>> { [Rule.hop("hop", 0, fixed(_, 3)), convert("leave", 1, 0)] }
 
 fn later(time: F64, ticks: u8) -> F64 { time + F64(ticks) / 500.0 }
 
@@ -137,7 +120,7 @@ type Move = step | advance | draw_afresh | stop | hurry | refill(u8)
 type Glance = nothing | ask | pause | snapshots | schedule
 
 // The particles leave so fast that their waits seldom move the clock.
-fn hurrying() -> List<Rule<Int>> { [Rule.convert("leave", 1, 0, fixed(_, 1 << 58))] }
+fn hurrying() -> List<Rule<Int>> { [convert("leave", 1, 0, rate: 1 << 58)] }
 
 // Returns how the run stood after each move, and the next number that the port would give.
 fn course(seed: u32, moves: [(Glance, Move)]) -> (List<Snapshot<Int, Int>>, u64) {

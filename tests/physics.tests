@@ -3,10 +3,10 @@
 
 import kinetic { Lattice, Pair, Rate, Rule, Site, fixed }
 import random
+import ./helpers { same_state }
 
 type Cell = empty | atom
 
-fn same_state(site: Site<Cell>) -> Cell { site.state }
 fn one_more_than_index(site: Site<Cell>) -> Rate { site.index + 1 }
 
 test "events are picked in proportion to their rates, after exponential waits" {

@@ -1,23 +1,15 @@
 // Checks schedules of changes and snapshots.
 
 import kinetic {
-  BadChange, BadPosition, BadSite, BadTime, Change, Lattice, Rate, Rule, Simulation, Snapshot,
-  fixed,
+  BadChange, BadPosition, BadSite, BadTime, Change, Rate, Rule, Simulation, Snapshot,
 }
 import random
+import ./helpers { apart, convert, land }
 
 type Schedule = List<(F64, Change<Int>)>
 
-fn grow(rate: Rate) -> Rule<Int> { Rule.convert("grow", 0, 1, fixed(_, rate)) }
-
-// Starts with sites that hold 0, and have no neighbors.
-fn apart(sites: Size, rules: [Rule<Int>], seed: Int = 1) -> Simulation<Int, Int> {
-  lattice = Lattice.new(List.filled(sites, List<Int>()))
-  kinetic.start(lattice, List.filled(sites, 0), rules, random.new(seed))
-}
-
 test "at a shared time, the changes come as listed, and then the snapshots" {
-  var simulation = apart(1, [])
+  var simulation = apart([0], [], random.new(1))
   changes: Schedule = [
     (1.0, :set_states([(0, 1)])),
     (2.0, :set_states([(0, 2)])),
@@ -31,22 +23,22 @@ test "at a shared time, the changes come as listed, and then the snapshots" {
 }
 
 test "an event at exactly the time of a change comes before it" {
-  var simulation = apart(1, [grow(1)])
+  var simulation = apart([0], [land()], random.new(1))
   time = simulation.next_event_time() else panic("it isn't frozen")
   snapshots = simulation.run_schedule([(time, :set_states([(0, 5)]))], [time])
-  expect snapshots[0].states == [5] and snapshots[0].tallies["grow"] == 1
+  expect snapshots[0].states == [5] and snapshots[0].tallies["land"] == 1
 }
 
 test "no event comes between changes and snapshots that share a time, however fast it is" {
-  var simulation = apart(2, [])
-  changes: Schedule = [(1.0, :replace_rules([grow(1 << 62)])), (1.0, :set_states([(0, 5)]))]
+  var simulation = apart([0, 0], [], random.new(1))
+  changes: Schedule = [(1.0, :replace_rules([land(1 << 62)])), (1.0, :set_states([(0, 5)]))]
   snapshots = simulation.run_schedule(changes, [1.0, 1.0, 2.0])
   expect snapshots.map(snapshot => snapshot.states) == [[5, 0], [5, 0], [5, 1]]
   expect simulation.event_count() == 1
 }
 
 test "it runs to the latest time in either list, and either may be empty" {
-  var simulation = apart(1, [])
+  var simulation = apart([0], [], random.new(1))
   expect simulation.run_schedule([], []) == [] and simulation.time == 0.0
   expect simulation.run_schedule([], [1.0]).size == 1 and simulation.time == 1.0
   expect simulation.run_schedule([(2.0, :set_states([]))], []) == [] and simulation.time == 2.0
@@ -55,20 +47,20 @@ test "it runs to the latest time in either list, and either may be empty" {
 }
 
 test "a position is checked against the rules that will be in force by then" {
-  var simulation = apart(1, [grow(1)])
-  shrinking: Schedule = [(1.0, :replace_rules([])), (2.0, :replace_rule(0, grow(1)))]
+  var simulation = apart([0], [land()], random.new(1))
+  shrinking: Schedule = [(1.0, :replace_rules([])), (2.0, :replace_rule(0, land()))]
   expect simulation.run_schedule(shrinking, []) fails BadChange(e)
     and e == BadChange { index: 1, problem: :bad_position(BadPosition { position: 0, rules: 0 }) }
 
   expect simulation.time == 0.0 and simulation.total_rate() == 1
 
-  growing: Schedule = [(0.0, :replace_rules([grow(1), grow(2)])), (0.0, :replace_rule(1, grow(7)))]
+  growing: Schedule = [(0.0, :replace_rules([land(), land(2)])), (0.0, :replace_rule(1, land(7)))]
   _ = simulation.run_schedule(growing, [])
   expect simulation.total_rate() == 8
 }
 
 test "a bad site is refused before anything runs, and the error says which change it's in" {
-  var simulation = apart(3, [grow(1)])
+  var simulation = apart([0, 0, 0], [land()], random.new(1))
   before = simulation.snapshot()
   changes: Schedule = [(1.0, :set_states([(0, 1)])), (2.0, :set_states([(0, 1), (3, 1)]))]
   refusal = BadChange { index: 1, problem: :bad_site(BadSite { site: 3, sites: 3 }) }
@@ -79,7 +71,7 @@ test "a bad site is refused before anything runs, and the error says which chang
 }
 
 test "a bad time in either list is refused before anything runs" {
-  var simulation = apart(3, [grow(1)])
+  var simulation = apart([0, 0, 0], [land()], random.new(1))
   simulation.run_until(0.5)
   before = simulation.snapshot()
 
@@ -93,8 +85,8 @@ test "a bad time in either list is refused before anything runs" {
 
 // About 10,000 e^-2 sites are left, and the standard error is 34.
 test "sites convert at whichever rate is in force" {
-  var simulation = apart(10_000, [grow(1)], seed: each(1..=3))
-  changes: Schedule = [(0.5, :replace_rule(0, grow(0))), (1.5, :replace_rule(0, grow(3)))]
+  var simulation = apart(List.filled(10_000, 0), [land()], random.new(each(1..=3)))
+  changes: Schedule = [(0.5, :replace_rule(0, land(0))), (1.5, :replace_rule(0, land(3)))]
   snapshots = simulation.run_schedule(changes, [0.5, 1.5, 2.0])
   expect snapshots[0].status == :frozen(0.5)
   expect snapshots[1].states == snapshots[0].states and snapshots[1].status == :running
@@ -116,7 +108,7 @@ fn Edit.change(self, speed: Rate) -> Change<Int> {
 // No rule leads to 3, so sites can leave it at any speed, and a run still has few events.
 fn cycle(from: Int, rate: Rate, speed: Rate = 1) -> Rule<Int> {
   scaled = if from == 3 { rate * speed } else { rate }
-  Rule.convert("from {from}", from, (from + 1) % 3, fixed(_, scaled))
+  convert("from {from}", from, (from + 1) % 3, scaled)
 }
 
 // Returns false if the change is refused.
@@ -143,7 +135,7 @@ test "a schedule does just what the same calls by hand do" (
   pauses_again: Bool,
 ) {
   speed = if is_fast { 1 << 61 } else { 1 }
-  var scheduled = apart(3, [cycle(0, 1), cycle(1, 1)], seed)
+  var scheduled = apart([0, 0, 0], [cycle(0, 1), cycle(1, 1)], random.new(seed))
   var by_hand = copy scheduled
   var changes: Schedule = [], snapshots = List<Snapshot<Int, Int>>()
   for tick in 0..=8 {

@@ -1,33 +1,24 @@
 // Checks that the time in each state is right to a few last-place units, at any mix of speeds.
 
-import kinetic { Lattice, Rate, Rule, Simulation, Site, Source, fixed }
+import kinetic { Lattice, Rate, Rule, Simulation, Site, fixed }
 import math { ExactSum }
+import ./helpers { Stuck, apart, convert, land }
 
-// Gives the same number every time, so that a test can tell each wait from the total rate. That's
-// also the worst case for rounding, since the errors don't cancel.
-data Stuck { bits: u64 }
-
-Stuck is Source {
-  fn next_bits(edit self) -> u64 { @bits }
-}
-
-fn Stuck.wait(self, total_rate: i128) -> F64 {
-  -((F64(@bits >> 12) + 0.5) / 2.0.powi(52)).ln() / F64(total_rate)
+// With a source that's stuck, a test can tell each wait from the total rate. That's also the worst
+// case for rounding, since the errors don't cancel.
+fn wait_for(source: Stuck, total_rate: i128) -> F64 {
+  -((F64(source.bits >> 12) + 0.5) / 2.0.powi(52)).ln() / F64(total_rate)
 }
 
 fn last_places_apart(time: F64, exact: F64) -> i128 { (i128(time.bits()) - exact.bits()).abs() }
 
 test "a brief visit gets all of its time, however long the run has gone on" {
-  source = Stuck { bits: 1 << 63 }
-  var simulation = kinetic.start(Lattice.new([[]]), [0], [], source)
+  source = Stuck {}
+  var simulation = apart([0], [], source)
   simulation.run_until(each(0.0, 86_400.0, 1e18))
-  simulation.replace_rules([
-    Rule.convert("land", 0, 1, fixed(_, 1)),
-    Rule.convert("leave", 1, 2, fixed(_, 1 << 62)),
-  ])
-
+  simulation.replace_rules([land(), convert("leave", 1, 2, rate: 1 << 62)])
   while simulation.step() is :fired(_) {}
-  expect last_places_apart(simulation.time_in_states()[1], source.wait(1 << 62)) <= 4
+  expect last_places_apart(simulation.time_in_states()[1], wait_for(source, 1 << 62)) <= 4
 }
 
 const sites = 5
@@ -80,7 +71,7 @@ fn Ledger.go_through(
   match stage {
     :steps(count) => for _ in 0..count {
       if simulation.total_rate() == 0 { break }
-      @pass_until(simulation.states(), copy @waited, source.wait(simulation.total_rate()))
+      @pass_until(simulation.states(), copy @waited, wait_for(source, simulation.total_rate()))
       _ = simulation.step()
       @waited = ExactSum.new()
     }
@@ -130,7 +121,7 @@ test "a few fast steps after a short hold add up" {
 }
 
 test "a total that's too large for a float is infinite, and stays so" {
-  var simulation = kinetic.start(Lattice.new([[], []]), [0, 0], [], Stuck { bits: 1 << 63 })
+  var simulation = apart([0, 0], [], Stuck {})
   simulation.run_until(1e308)
   simulation.set_states([(0, 1)])
   simulation.run_until(1.5e308)
@@ -140,7 +131,7 @@ test "a total that's too large for a float is infinite, and stays so" {
 
 // The two stretches, once they're rounded, add up to more than the largest float.
 test "an empty state's total stays as it is, even at the last time that there is" {
-  var simulation = kinetic.start(Lattice.new([[], []]), [0, 1], [], Stuck { bits: 1 << 63 })
+  var simulation = apart([0, 1], [], Stuck {})
   simulation.set_states([(0, 1)])
   for (time, state) in [(3.0 * 2.0.powi(970), 2), (F64.max_value(), 3)] {
     simulation.run_until(time)
