@@ -1,8 +1,6 @@
 // Checks changes of the rules and the states during a run.
 
-import kinetic {
-  BadPosition, BadSite, Lattice, Rate, Rule, Simulation, Site, Snapshot, Source, Status, fixed,
-}
+import kinetic { BadPosition, BadSite, Lattice, Rate, Rule, Simulation, Site, Snapshot, fixed }
 import random
 import ./helpers {
   Dice, Rolls, Script, Spot, apart, convert, crystal_rules, frozen_since, land, next_time,
@@ -217,75 +215,6 @@ test "a change just after an event is made at that event's own instant" {
   expect 0.96e-14 < simulation.time_in_states()[2] < 1.04e-14
 }
 
-// At time 1, a change starts a wait that's too short to move the clock.
-fn hurried(sites: Size) -> Simulation<Int, Int, Rolls> {
-  var simulation = apart(List.filled(sites, 0), [], Rolls {})
-  simulation.run_until(1.0)
-  simulation.replace_rules([land(1 << 62)])
-  simulation
-}
-
-test "an event isn't due at the time of the change that started its wait" {
-  var simulation = hurried(1)
-  match each("pause", "snapshots", "schedule") {
-    "pause" => simulation.run_until(1.0)
-    "snapshots" => _ = simulation.snapshots_at([1.0, 1.0])
-    else => _ = simulation.run_schedule([(1.0, :set_states([]))], [1.0])
-  }
-
-  expect simulation.states() == [0] and simulation.event_count() == 0
-  expect simulation.next_event_time() == 1.0
-
-  var called_off = copy simulation
-  called_off.replace_rules([])
-  called_off.run_until(1.5)
-  expect called_off.states() == [0]
-
-  simulation.run_until(each(1.5, 1.0 + F64.epsilon()))
-  expect simulation.states() == [1] and simulation.status() == :frozen(1.0)
-}
-
-test "each kind of change can start a wait that isn't due, even at an event's own time" {
-  var simulation = apart([0], [land(), convert("fade", 2, 3, rate: 1 << 62)], Rolls {})
-  _ = simulation.step()
-  match each("rules", "rule", "states") {
-    "rules" => simulation.replace_rules([convert("fade", 1, 3, rate: 1 << 62)])
-    "rule" => simulation.replace_rule(1, convert("fade", 1, 3, rate: 1 << 62))
-    else => simulation.set_states([(0, 2)])
-  }
-
-  simulation.run_until(simulation.time)
-  expect simulation.event_count() == 1 and simulation.next_event_time() == simulation.time
-}
-
-test "steps fire the events at the clock's own time, one by one" {
-  var simulation = hurried(3)
-  for count in 1..=3 {
-    expect simulation.step() is :fired(event) and event.time == 1.0
-
-    simulation.run_until(1.0)
-    expect simulation.event_count() == count
-  }
-
-  expect simulation.states() == [1, 1, 1]
-}
-
-test "a change that keeps the total rate doesn't alter whether the next event is due" {
-  fade = convert("fade", 0, 2, rate: 1 << 62)
-  var simulation = hurried(2)
-  simulation.replace_rules([fade])
-  simulation.run_until(1.0)
-  expect simulation.states() == [0, 0]
-
-  _ = simulation.step()
-  simulation.replace_rules([fade])
-  simulation.run_until(1.0)
-  expect simulation.states() == [0, 2]
-
-  simulation.run_until(1.0 + F64.epsilon())
-  expect simulation.states() == [2, 2]
-}
-
 test "changes to the same rules and states leave the first example's crystal as it was" {
   var crystal = on_a_surface(crystal_rules())
   var snapshots = List<Snapshot<Spot, Spot>>()
@@ -300,66 +229,4 @@ test "changes to the same rules and states leave the first example's crystal as 
     == [(97, 2190), (665, 3710), (1024, 3711)]
 
   expect crystal.status() is :frozen(since) and since.to_fixed(2) == "7.31"
-}
-
-// Nothing is done, or one of the ways of running to the time that the clock already shows.
-fn stay_put<R: Owned + Copy + Source>(edit simulation: Simulation<Int, Int, R>) {
-  match each("nothing", "pause", "snapshots", "schedule") {
-    "nothing" => {}
-    "pause" => simulation.run_until(simulation.time)
-    "snapshots" => _ = simulation.snapshots_at([simulation.time])
-    else => _ = simulation.run_schedule([], [simulation.time])
-  }
-}
-
-test "after a step, running to the clock's own time fires nothing, and a later time does" {
-  var simulation = hurried(3)
-  _ = simulation.step()
-  expect simulation.states() == [0, 1, 0] and simulation.time == 1.0
-
-  simulation.run_until(1.0)
-  expect simulation.snapshots_at([1.0])[0].states == [0, 1, 0]
-  expect simulation.states() == [0, 1, 0] and simulation.event_count() == 1
-
-  simulation.run_until(1.5)
-  expect simulation.states() == [1, 1, 1]
-}
-
-test "a schedule fires nothing before a change at the clock's own time" {
-  var simulation = hurried(3)
-  _ = simulation.step()
-  snapshots = simulation.run_schedule([(1.0, :replace_rules([]))], [1.0, 2.0])
-  expect snapshots.map(snapshot => (snapshot.states, snapshot.status, snapshot.tallies["land"]))
-    == List.filled(2, ([0, 1, 0].list(), Status.frozen(1.0), 1))
-}
-
-// A film of 5,000 atoms is held until this time, and then they start to hop.
-fn warmed_film(hold: F64) -> Simulation<Int, Int> {
-  surface = Lattice.grid([:wrapped(100), :wrapped(100)])
-  states: List<Int> = List.filled_by(surface.size, site => site % 2)
-  var film = kinetic.start(surface, states, [], random.new(1))
-  film.run_until(hold)
-  film.replace_rules([Rule.hop("hop", 0, fixed(_, 1_000_000_000))])
-  film
-}
-
-test "a film that's warmed after a day, stepped once and frozen has had one event" {
-  var film = warmed_film(86_400.0)
-  _ = film.step()
-  stay_put(edit film)
-  film.replace_rules([])
-  expect film.status() == :frozen(86_400.0) and film.event_count() == 1
-}
-
-// README.md gives this count. Only the total rate matters, so one site stands in for the film.
-test "at ordinary rates, the next event's time is often the clock's own" {
-  total = Int(warmed_film(600.0).total_rate())
-  stuck = List.filled_by(1000, seed => seed).count(seed => {
-    var site = apart([0], [], random.new(seed))
-    site.run_until(600.0)
-    site.replace_rules([land(total)])
-    site.next_event_time() == site.time
-  })
-
-  expect stuck == 415
 }

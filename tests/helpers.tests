@@ -78,6 +78,14 @@ pub fn frozen_since(status: Status) -> F64? {
   if status is :frozen(since) { rounded(since) } else { none }
 }
 
+// Starts with three particles on a ring of eight sites.
+pub fn on_a_ring(rules: [Rule<Int>]) -> Simulation<Int, Int, Rolls> {
+  kinetic.start(Lattice.grid([:wrapped(8)]), [1, 1, 1, 0, 0, 0, 0, 0], rules, Rolls {})
+}
+
+// Hops go on until the particles have all left, which takes until about time 2.
+pub fn leaking() -> List<Rule<Int>> { [Rule.hop("hop", 0, fixed(_, 3)), convert("leave", 1, 0)] }
+
 pub type Spot = bare | atom
 
 // Starts one of README.md's examples, which all have the same bare surface and the same seed.

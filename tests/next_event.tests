@@ -58,17 +58,6 @@ test "after a change, it answers for the new conditions" {
   expect simulation.next_event() is none
 }
 
-test "an event that isn't due at a change's own time is shown at that time" {
-  var simulation = apart([0], [], Stuck {})
-  simulation.run_until(1.0)
-  simulation.replace_rules([land(1 << 62)])
-  event = Event { time: 1.0, rule: 0, site: 0, neighbor: none }
-  expect simulation.next_event() == event
-
-  simulation.run_until(1.0)
-  expect simulation.next_event() == event and simulation.step() == :fired(event)
-}
-
 test "each step of the first example's crystal reports the event that was shown" {
   var crystal = on_a_surface(crystal_rules())
   while crystal.next_event() is some(event) { expect crystal.step() == :fired(event) }

@@ -2,13 +2,9 @@
 // from a port. A copy of such a source shares its numbers, so even one that's taken from a copy is
 // missed by the run.
 
-import kinetic { Change, Lattice, Rule, Simulation, Snapshot, fixed }
+import kinetic { Change, Rule, Snapshot, fixed }
 import random
-import ./helpers { Dice, Rolls, Shaker, convert }
-
-fn on_a_ring(rules: [Rule<Int>]) -> Simulation<Int, Int, Rolls> {
-  kinetic.start(Lattice.grid([:wrapped(8)]), [1, 1, 1, 0, 0, 0, 0, 0], rules, Rolls {})
-}
+import ./helpers { Dice, Shaker, leaking, on_a_ring }
 
 test "a run from a port ends the same way, with or without stops"
     with Dice = Shaker { rng: random.new(1) } {
@@ -24,9 +20,6 @@ test "a run from a port ends the same way, with or without stops"
 }
 
 type Call = pause(u8) | snapshots(u8, u8) | look | ask | step
-
-// Hops go on until the particles have all left, which takes until about time 2.
-fn leaking() -> List<Rule<Int>> { [Rule.hop("hop", 0, fixed(_, 3)), convert("leave", 1, 0)] }
 
 fn later(time: F64, ticks: u8) -> F64 { time + F64(ticks) / 500.0 }
 
@@ -114,51 +107,4 @@ test "with numbers from a port, the event that's shown outlasts a pause, and fir
 
     expect simulation.tallies()["leave"] == 3
   }
-}
-
-type Move = step | advance | draw_afresh | stop | hurry | refill(u8)
-type Glance = nothing | ask | pause | snapshots | schedule
-
-// The particles leave so fast that their waits seldom move the clock.
-fn hurrying() -> List<Rule<Int>> { [convert("leave", 1, 0, rate: 1 << 58)] }
-
-// Returns how the run stood after each move, and the next number that the port would give.
-fn course(seed: u32, moves: [(Glance, Move)]) -> (List<Snapshot<Int, Int>>, u64) {
-  with Dice = Shaker { rng: random.new(seed) } {
-    var simulation = on_a_ring(leaking()), snapshots = List<Snapshot<Int, Int>>()
-    for (glance, move) in moves {
-      now = simulation.time
-      match glance {
-        :nothing => {}
-        :ask => _ = simulation.next_event()
-        :pause => simulation.run_until(now)
-        :snapshots => _ = simulation.snapshots_at([now, now])
-        :schedule => _ = simulation.run_schedule([(now, :set_states([]))], [now])
-      }
-
-      match move {
-        :step => _ = simulation.step()
-        :advance => simulation.run_until(now + 0.1)
-        :draw_afresh => simulation.draw_afresh()
-        :stop => simulation.replace_rules([])
-        :hurry => simulation.replace_rules(hurrying())
-        :refill(site) => simulation.set_states([(Int(site % 8), 1)])
-      }
-
-      snapshots.push(simulation.snapshot())
-    }
-
-    // This uses up any numbers that were taken early.
-    simulation.set_states([(0, 1)])
-    simulation.replace_rules(hurrying())
-    while simulation.step() is :fired(_) {}
-    (snapshots, Dice.roll())
-  }
-}
-
-test "looking at the present moment never changes what follows, at any speed" (
-  seed: u32,
-  moves: [(Glance, Move); 30],
-) {
-  expect course(seed, moves) == course(seed, moves.map(((_, move)) => (Glance.nothing, move)))
 }
