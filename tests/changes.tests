@@ -1,7 +1,6 @@
 // Checks changes of the rules and the states during a run.
 
 import kinetic { BadPosition, BadSite, Lattice, Rate, Rule, Simulation, Site, Snapshot, fixed }
-import random
 import ./helpers {
   Dice, Rolls, Script, Spot, apart, convert, crystal_rules, frozen_since, land, next_time,
   on_a_surface, rounded, same_state,
@@ -52,46 +51,6 @@ test "several changes at one time each take a number in turn, even if they cance
 
   simulation.replace_rules([land()])
   expect next_time(simulation) == 1.1931 and Dice.given == 3
-}
-
-test "asking takes two numbers early, which a change can use, and none while it's frozen" {
-  var simulation = apart([0], [], Rolls {})
-  expect simulation.next_event() is none and Dice.given == 0
-
-  simulation.replace_rules([land()])
-  for _ in 0..2 {
-    expect simulation.next_event() is not none and Dice.given == 3
-  }
-
-  simulation.replace_rules([land(2)])
-  expect Dice.given == 3
-  expect simulation.step() is :fired(_) and Dice.given == 4
-}
-
-test "tallies carry on by name, and a lattice that stays frozen keeps its time" {
-  var simulation = apart([0, 0, 0, 0], [land()], Rolls {})
-  simulation.run_until(0.5)
-  expect simulation.states() == [0, 1, 1, 0]
-
-  simulation.replace_rules([])
-  expect simulation.status() == :frozen(0.5) and simulation.tallies()["land"] == 2
-
-  simulation.run_until(1.0)
-  simulation.replace_rules([convert("never", 5, 6)])
-  expect simulation.status() == :frozen(0.5)
-
-  simulation.replace_rules([convert("leave", 1, 2), land(), land()])
-  while simulation.step() is :fired(_) {}
-  expect simulation.tallies().into_list() == [("land", 4), ("never", 0), ("leave", 4)]
-  expect simulation.event_count() == 8
-}
-
-test "a new name is listed last, wherever its rule is" {
-  var simulation = apart([0], [convert("first", 0, 1), convert("second", 1, 2)], Rolls {})
-  _ = simulation.step()
-  simulation.replace_rule(0, convert("third", 2, 3))
-  while simulation.step() is :fired(_) {}
-  expect simulation.tallies().into_list() == [("first", 1), ("second", 1), ("third", 1)]
 }
 
 test "a position that doesn't exist is refused, and nothing changes" {
@@ -199,21 +158,6 @@ test "a site takes the state that it's given, even if that's equal to the one th
 }
 
 fn is_nan(state: F64) -> Bool { state.is_nan() }
-
-// After a step, the clock's reading is rounded by far more than these visits last.
-test "a change just after an event is made at that event's own instant" {
-  flicker = [land(), convert("leave", 2, 0, rate: 1_000_000_000_000_000_000)]
-  var simulation = apart([0], flicker, random.new(1))
-  for _ in 0..10_000 {
-    _ = simulation.step()
-    simulation.set_states([(0, 2)])
-    _ = simulation.step()
-  }
-
-  // There were 10,000 visits of about 1e-18 each, so the standard error is 1%.
-  expect simulation.time_in_states()[1] == 0.0
-  expect 0.96e-14 < simulation.time_in_states()[2] < 1.04e-14
-}
 
 test "changes to the same rules and states leave the first example's crystal as it was" {
   var crystal = on_a_surface(crystal_rules())

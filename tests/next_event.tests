@@ -1,7 +1,7 @@
 // Checks that the next event is shown before it fires.
 
 import kinetic { Event, Lattice, Rule, fixed }
-import ./helpers { Stuck, apart, crystal_rules, land, on_a_surface, shown }
+import ./helpers { Dice, Rolls, Script, Stuck, apart, crystal_rules, land, on_a_surface, shown }
 
 test "asking shows the event that a step then reports, and leaves everything as it is" {
   var simulation = apart([0, 0, 0, 0], [land()], Stuck {})
@@ -56,6 +56,21 @@ test "after a change, it answers for the new conditions" {
 
   simulation.replace_rules([])
   expect simulation.next_event() is none
+}
+
+test "asking takes two numbers early, which a change can use, and none while it's frozen"
+    with Dice = Script {} {
+  var simulation = apart([0], [], Rolls {})
+  expect simulation.next_event() is none and Dice.given == 0
+
+  simulation.replace_rules([land()])
+  for _ in 0..2 {
+    expect simulation.next_event() is not none and Dice.given == 3
+  }
+
+  simulation.replace_rules([land(2)])
+  expect Dice.given == 3
+  expect simulation.step() is :fired(_) and Dice.given == 4
 }
 
 test "each step of the first example's crystal reports the event that was shown" {

@@ -1,10 +1,80 @@
-// Checks that pauses, snapshots and asking for the next event don't change a run whose numbers come
-// from a port. A copy of such a source shares its numbers, so even one that's taken from a copy is
-// missed by the run.
+// Checks pauses and snapshots, and that neither they nor asking for the next event change a run.
 
-import kinetic { Change, Rule, Snapshot, fixed }
+import kinetic { BadTime, Change, Lattice, Rule, Simulation, Snapshot, fixed }
 import random
-import ./helpers { Dice, Shaker, leaking, on_a_ring }
+import ./helpers { Dice, Shaker, Spot, apart, land, leaking, on_a_ring }
+
+// Atoms hop around a ring until they've all evaporated, which takes until about time 3.
+fn evaporation(seed: u32) -> Simulation<Spot, Spot> {
+  events: List<Rule<Spot>> = [
+    Rule.hop("hop", :bare, fixed(_, 4)),
+    Rule.convert("evaporate", :atom, :bare, fixed(_, 1)),
+  ]
+
+  states = List.filled_by(20, site => Spot.all[site % 2])
+  kinetic.start(Lattice.grid([:wrapped(20)]), states, events, random.new(seed))
+}
+
+test "a snapshot shows what plain steps had done by its time" (seed: u32, ticks: List<u8>) {
+  var watched = evaporation(seed), plain = evaporation(seed)
+  for snapshot in watched.snapshots_at(ticks.sorted().map(tick => F64(tick) / 50.0)) {
+    while plain.next_event_time() is some(next) and next <= snapshot.time { _ = plain.step() }
+    expect snapshot.states == plain.states() and snapshot.tallies == plain.tallies()
+    expect snapshot.status == plain.status()
+  }
+
+  // The rest of the run is the same too.
+  while plain.step() is :fired(event) { expect watched.step() == :fired(event) }
+  expect watched.step() == :frozen
+
+  // So are its totals, to the last bit.
+  watched.run_until(100.0)
+  plain.run_until(100.0)
+  expect watched.snapshot() == plain.snapshot()
+}
+
+test "an event at exactly the time of a snapshot is in it" {
+  var simulation = apart([0, 0], [land()], random.new(1))
+  time = simulation.next_event_time() else panic("it isn't frozen")
+  snapshots = simulation.snapshots_at([0.0, F64.from_bits(time.bits() - 1), time, time])
+  expect snapshots.map(snapshot => snapshot.tallies["land"]) == [0, 0, 1, 1]
+}
+
+test "the clock runs on after the lattice freezes" {
+  var simulation = apart([0, 0, 0], [land()], random.new(1))
+  var stepped = copy simulation
+  while stepped.step() is :fired(_) {}
+
+  simulation.run_until(1e300)
+  expect simulation.time == 1e300 and simulation.status() == :frozen(stepped.time)
+  expect simulation.next_event_time() is none
+}
+
+test "a time in the past, or one that isn't finite, is refused before anything runs" {
+  var simulation = evaporation(1)
+  simulation.run_until(0.5)
+  before = simulation.snapshot()
+
+  time = each(0.25, -1.0, F64.infinity(), 0.0 / 0.0)
+  expect simulation.run_until(time) fails BadTime { .. }
+  expect simulation.snapshots_at([time]) fails BadTime { .. }
+  expect simulation.snapshots_at([1.0, time]) fails BadTime { .. }
+  expect simulation.snapshots_at([2.0, 1.0]) fails BadTime { .. }
+  expect simulation.snapshots_at([]) == [] and simulation.snapshot() == before
+}
+
+test "a time that's out of order is explained" {
+  var simulation = apart([0], [land()], random.new(1)), message = ""
+  _ = simulation.snapshots_at([2.0, 1.5]) catch e { message = "{e}" }
+  expect message == "can't run until 1.5: it has to be a finite time from 2 on"
+
+  simulation.run_until(0.75)
+  simulation.run_until(0.25) catch e { message = "{e}" }
+  expect message == "can't run until 0.25: it has to be a finite time from 0.75 on"
+}
+
+// The rest take their numbers from a port. A copy of such a source shares its numbers, so even one
+// that's taken from a copy is missed by the run.
 
 test "a run from a port ends the same way, with or without stops"
     with Dice = Shaker { rng: random.new(1) } {

@@ -2,7 +2,60 @@
 
 import kinetic { Lattice, Rate, Rule, Simulation, Site, fixed }
 import math { ExactSum }
-import ./helpers { Stuck, apart, convert, land }
+import random
+import ./helpers { Spot, Stuck, apart, convert, land }
+
+test "time in a state includes the time since the last event" {
+  var simulation = apart([0], [land()], random.new(1))
+  lifetime = simulation.next_event_time() else panic("it isn't frozen")
+  snapshots = simulation.snapshots_at([lifetime / 2.0, 100.0])
+  expect snapshots[0].time_in_states == Map.of_pairs([(0, lifetime / 2.0)])
+  expect snapshots[1].time_in_states == Map.of_pairs([(0, lifetime), (1, 100.0 - lifetime)])
+  expect snapshots[1].populations == Map.of_pairs([(0, 0), (1, 1)])
+}
+
+test "a state that's too brief to move the clock still gets its time" {
+  flicker: List<Rule<Spot>> = [
+    Rule.convert("land", :bare, :atom, fixed(_, 1)),
+    Rule.convert("leave", :atom, :bare, fixed(_, 1_000_000_000_000_000_000)),
+  ]
+
+  var simulation = kinetic.start(Lattice.new([[]]), [Spot.bare], flicker, random.new(1))
+  while simulation.event_count() < 20_000 {
+    _ = simulation.step()
+    expect simulation.time_in_states()[:atom] >= 0.0
+    expect simulation.snapshot().time_in_states == simulation.time_in_states()
+  }
+
+  // There were 10,000 visits of about 1e-18 each, so the standard error is 1%.
+  expect 0.96e-14 < simulation.time_in_states()[:atom] < 1.04e-14
+}
+
+test "a brief state also gets its time on the second site of a pair" {
+  flicker: List<Rule<Spot>> = [
+    Rule.react("land", (:bare, :bare), (:bare, :atom), fixed(_, 1)),
+    Rule.react("leave", (:bare, :atom), (:bare, :bare), fixed(_, 1_000_000_000_000_000_000)),
+  ]
+
+  var simulation = kinetic.start(Lattice.new([[1], []]), [Spot.bare; 2], flicker, random.new(1))
+  for _ in 0..20_000 { _ = simulation.step() }
+  expect 0.96e-14 < simulation.time_in_states()[:atom] < 1.04e-14
+}
+
+// After a step, the clock's reading is rounded by far more than these visits last.
+test "a change just after an event is made at that event's own instant" {
+  flicker = [land(), convert("leave", 2, 0, rate: 1_000_000_000_000_000_000)]
+  var simulation = apart([0], flicker, random.new(1))
+  for _ in 0..10_000 {
+    _ = simulation.step()
+    simulation.set_states([(0, 2)])
+    _ = simulation.step()
+  }
+
+  // There were 10,000 visits of about 1e-18 each, so the standard error is 1%.
+  expect simulation.time_in_states()[1] == 0.0
+  expect 0.96e-14 < simulation.time_in_states()[2] < 1.04e-14
+}
 
 // With a source that's stuck, a test can tell each wait from the total rate. That's also the worst
 // case for rounding, since the errors don't cancel.
