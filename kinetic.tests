@@ -1,7 +1,7 @@
 // Checks starting, stepping and freezing, with states of several types. Each other subject has its
 // own file in tests/.
 
-import ./tests/helpers { Dice, Rolls, Script, Stuck, apart, half, land }
+import ./tests/helpers { Dice, Rolls, Script, Stuck, apart, half, land, rounded }
 
 test "there has to be one state for each site" {
   states = List.filled(each(2, 4), 0)
@@ -59,6 +59,16 @@ test "a lattice that's frozen from the start takes no numbers" with Dice = Scrip
   var simulation = apart([0], [], Rolls {})
   simulation.run_until(1.0)
   expect simulation.step() == :frozen and Dice.given == 0
+}
+
+test "a reaction between equal states is a candidate from each end" {
+  split = Rule.react("split", (1, 1), (2, 3), fixed(_, 1))
+  var simulation = start(Lattice.new([[1], [0]]), [1, 1], [split], Stuck {})
+  expect simulation.candidates().size == 2
+  expect simulation.step() is :fired(event)
+    and (event.site, event.neighbor, rounded(event.time)) == (1, 0, 0.3466)
+
+  expect simulation.states() == [3, 2]
 }
 
 fn meet_halfway(pair: Pair<F64>) -> (F64, F64) {

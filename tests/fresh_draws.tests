@@ -1,8 +1,8 @@
 // Checks that drawing afresh gives a wait and a next event that owe nothing to what was shown.
 
-import kinetic { Event }
+import kinetic { Event, Lattice }
 import random
-import ./helpers { Dice, Rolls, Script, Shaker, apart, half, land, shown }
+import ./helpers { Dice, Rolls, Script, Shaker, apart, half, land, next_time, shown }
 
 test "copies that share a port part ways when they draw afresh"
     with Dice = Shaker { rng: random.new(1) } {
@@ -17,6 +17,17 @@ test "copies that share a port part ways when they draw afresh"
   }
 
   expect sites.size >= 95 and times.size == 1000
+}
+
+test "copies of a generator stay together, even when they draw afresh" {
+  var original = apart([0; 100], [land()], random.new(1))
+  _ = original.next_event()
+
+  var first = copy original, second = copy original
+  first.draw_afresh()
+  second.draw_afresh()
+  while first.step() is :fired(event) { expect second.step() == :fired(event) }
+  expect first.event_count() == 100 and second.step() == :frozen
 }
 
 type SmallRate = Int where 0 <= it <= 2
@@ -90,4 +101,33 @@ test "a frozen lattice throws them away too, and keeps the time that it froze"
 
   simulation.replace_rules([land()])
   expect shown(edit simulation) == Event { time: 1.6931, rule: 0, site: 1, neighbor: none }
+}
+
+test "a number that a change left held is one of the two that are thrown away"
+    with Dice = Script { numbers: [half, 1 << 62, 0, 0, 1 << 61] } {
+  var simulation = apart([0, 0], [land()], Rolls {})
+  asks_first = each(true, false)
+  if asks_first { _ = simulation.next_event() }
+
+  // Two numbers have been used, one for each wait, so a third is still held.
+  simulation.run_until(0.1)
+  simulation.replace_rule(0, land(5))
+  expect next_time(simulation) == 0.2386 and Dice.given == if asks_first { 3 } else { 2 }
+
+  simulation.draw_afresh()
+  expect Dice.given == 5
+  expect shown(edit simulation) == Event { time: 0.3079, rule: 0, site: 1, neighbor: none }
+}
+
+test "each fresh draw takes two numbers, even on a lattice that has always been frozen"
+    with Dice = Script {} {
+  point = Lattice.grid([])
+  expect point.size == 1 and point.neighbors(0).is_empty()
+
+  var simulation = kinetic.start(point, [1], [land()], Rolls {})
+  simulation.run_until(2.0)
+  simulation.draw_afresh()
+  simulation.draw_afresh()
+  expect Dice.given == 4 and simulation.status() == :frozen(0.0)
+  expect simulation.time_in_states() == Map.of_pairs([(1, 2.0)])
 }

@@ -1,7 +1,9 @@
 // Checks that the next event is shown before it fires.
 
 import kinetic { Event, Lattice, Rule, fixed }
-import ./helpers { Dice, Rolls, Script, Stuck, apart, crystal_rules, land, on_a_surface, shown }
+import ./helpers {
+  Dice, Rolls, Script, Stuck, apart, crystal_rules, half, land, on_a_surface, shown,
+}
 
 test "asking shows the event that a step then reports, and leaves everything as it is" {
   var simulation = apart([0, 0, 0, 0], [land()], Stuck {})
@@ -71,6 +73,17 @@ test "asking takes two numbers early, which a change can use, and none while it'
   simulation.replace_rules([land(2)])
   expect Dice.given == 3
   expect simulation.step() is :fired(_) and Dice.given == 4
+}
+
+test "asking one simulation can alter another that shares its port, and itself"
+    with Dice = Script { numbers: [half, half, 0, 0, 1 << 62, 3 << 62] } {
+  var first = apart([0, 0, 0, 0], [land()], Rolls {})
+  var second = apart([0, 0, 0, 0], [land()], Rolls {})
+  asks_first = each(false, true)
+  if asks_first { _ = first.next_event() }
+
+  expect second.step() is :fired(event) and event.site == if asks_first { 1 } else { 0 }
+  expect first.step() is :fired(event) and event.site == if asks_first { 0 } else { 3 }
 }
 
 test "each step of the first example's crystal reports the event that was shown" {

@@ -4,7 +4,7 @@ import kinetic {
   BadChange, BadPosition, BadSite, BadTime, Change, Rate, Rule, Simulation, Snapshot,
 }
 import random
-import ./helpers { apart, convert, land }
+import ./helpers { Stuck, apart, convert, land }
 
 type Schedule = List<(F64, Change<Int>)>
 
@@ -81,6 +81,28 @@ test "a bad time in either list is refused before anything runs" {
   expect simulation.run_schedule(changes, [0.75]) fails BadTime { .. }
   expect simulation.run_schedule([(0.75, :replace_rules([]))], times) fails BadTime { .. }
   expect simulation.snapshot() == before
+}
+
+// Sets a site that doesn't exist, and then replaces a rule that doesn't.
+fn two_bad_changes(first: F64, second: F64) -> Schedule {
+  [(first, :set_states([(7, 1)])), (second, :replace_rule(4, land()))]
+}
+
+test "the changes' times are checked first, then the snapshots', and then each change in turn" {
+  var simulation = apart([0, 0, 0], [land()], Stuck {})
+  simulation.run_until(0.1)
+
+  expect simulation.run_schedule(two_bad_changes(2.0, 1.0), [0.05]) fails BadTime(e)
+    and e == BadTime { time: 1.0, earliest: 2.0 }
+  expect simulation.time == 0.1 and simulation.event_count() == 0
+
+  expect simulation.run_schedule(two_bad_changes(1.0, 2.0), [0.05]) fails BadTime(e)
+    and e == BadTime { time: 0.05, earliest: 0.1 }
+  expect simulation.time == 0.1 and simulation.event_count() == 0
+
+  expect simulation.run_schedule(two_bad_changes(1.0, 2.0), [3.0]) fails BadChange(e)
+    and e == BadChange { index: 0, problem: :bad_site(BadSite { site: 7, sites: 3 }) }
+  expect simulation.time == 0.1 and simulation.event_count() == 0
 }
 
 // About 10,000 e^-2 sites are left, and the standard error is 34.

@@ -2,7 +2,7 @@
 
 import kinetic { Lattice, Rule, fixed }
 import random
-import ./helpers { Spot, Stuck, apart, convert, land }
+import ./helpers { Spot, Stuck, apart, convert, frozen_since, land }
 
 test "rules that share a name share a tally" {
   flips: List<Rule<Spot>> = [
@@ -40,4 +40,18 @@ test "a new name is listed last, wherever its rule is" {
   simulation.replace_rule(0, convert("third", 2, 3))
   while simulation.step() is :fired(_) {}
   expect simulation.tallies().into_list() == [("first", 1), ("second", 1), ("third", 1)]
+}
+
+test "a shared tally carries on as its rules are replaced one by one" {
+  var simulation = apart([0], [convert("flip", 0, 1), convert("flip", 1, 0)], Stuck {})
+  for _ in 0..3 { _ = simulation.step() }
+
+  simulation.replace_rule(0, convert("rest", 0, 2))
+  while simulation.step() is :fired(_) {}
+  expect simulation.tallies().into_list() == [("flip", 4), ("rest", 1)]
+
+  simulation.replace_rule(1, convert("flip", 2, 3))
+  while simulation.step() is :fired(_) {}
+  expect simulation.tallies().into_list() == [("flip", 5), ("rest", 1)]
+  expect simulation.states() == [3] and frozen_since(simulation.status()) == 4.1589
 }
