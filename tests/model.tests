@@ -109,6 +109,10 @@ fn Model.lattice(self) -> Lattice {
   Lattice.new(@slots.map(slots => slots.filter_map(slot => slot)))
 }
 
+fn Model.rules(self, speed: Int) -> List<Rule<Cell>> {
+  List.filled_by(@kinds.size, salt => @kinds[salt].rule(salt, speed))
+}
+
 fn pick(moves: [Move], fraction: F64) -> Move {
   var left = fraction * F64(moves.sum(move => move.candidate.rate))
   for move in moves {
@@ -129,118 +133,50 @@ fn Books.pass(edit self, states: [Cell], wait: F64) {
   for state in states { @time_in.get_or_insert(state, 0.0) += wait }
 }
 
-fn is_close(time: F64, speed: Int, model_time: F64) -> Bool {
-  (time * F64(speed) - model_time).abs() < 1e-9
+// A simulation, beside a model that's been through the same. The simulation's rates are `speed`
+// times the model's. `moves` is the model's latest scan, and `next` is the time of its next event,
+// or none while it's frozen.
+data Trial {
+  simulation: Simulation<Cell, Cell>,
+  speed: Int,
+  model: Model,
+  rng: random.Rng,
+  moves: List<Move> = [],
+  books: Books = Books { time: 0.0, tallies: Map(), time_in: Map() },
+  next: F64? = none,
+  frozen_since: F64 = 0.0,
 }
 
-fn expect_match(simulation: Simulation<Cell, Cell>, speed: Int, states: [Cell], books: Books) {
-  expect is_close(simulation.time, speed, books.time)
-  expect simulation.states() == states and simulation.tallies() == books.tallies
-  expect simulation.populations()
-    == Map.of(books.time_in.keys(), state => (state, Int(states.count(other => other == state))))
-
-  time_in_states = simulation.time_in_states()
-  expect time_in_states.size == books.time_in.size
-  for state, time in books.time_in { expect is_close(time_in_states[state], speed, time) }
-}
-
-// At the higher speed, waits are about 1e-20, and the total rate seldom fits in an Int. A pause is
-// halfway between two events.
-test "a run matches the model, event for event" (
-  seed: u32,
-  size: SiteCount,
-  kinds: List<Kind>,
-  pauses: [Bool; 30],
-  is_fast: Bool,
-  has_gaps: Bool,
-) {
+// At the higher speed, waits are about 1e-20, and the total rate seldom fits in an Int.
+fn Trial.new(seed: u32, size: SiteCount, kinds: [Kind], is_fast: Bool, has_gaps: Bool) -> Trial {
   speed = if is_fast { 1 << 60 } else { 1 }
   var rng = random.new(seed)
-  var model = random_model(edit rng, size, kinds.first_items(6), has_gaps)
-  var simulation = kinetic.start(model.lattice(), model.states, model.rules(speed), rng)
+  model = random_model(edit rng, size, kinds, has_gaps)
+  simulation = kinetic.start(model.lattice(), model.states, model.rules(speed), rng)
 
-  var books = Books {
-    time: 0.0,
-    tallies: Map.of(model.kinds, kind => (copy kind.name, 0)),
-    time_in: Map.of(model.states, state => (state, 0.0)),
-  }
-
-  expect_match(simulation, speed, model.states, books)
-  for should_pause in pauses {
-    moves = model.scan()
-    total = moves.sum(move => move.candidate.rate)
-    expect simulation.candidates()
-      == moves.map(move => Candidate { ..move.candidate, rate: speed * move.candidate.rate })
-
-    expect simulation.total_rate() == i128(speed) * total
-    expect (simulation.status() is :frozen(_)) == moves.is_empty()
-    if moves.is_empty() { break }
-
-    var wait = -next_fraction(edit rng).ln() / F64(total)
-    if should_pause {
-      wait /= 2.0
-      books.pass(model.states, wait)
-      simulation.run_until(books.time / F64(speed))
-      expect_match(simulation, speed, model.states, books)
-    }
-
-    books.pass(model.states, wait)
-    Move { candidate, states } = pick(moves, next_fraction(edit rng))
-    _ = rng.next()  // The third number only refines the second.
-    model.states = states
-    books.pass(states, 0.0)  // This lists any new state.
-    books.tallies.increment(model.kinds[candidate.rule].name)
-
-    :fired(event) = simulation.step() else panic("it froze too soon")
-    expect (event.rule, event.site) == (candidate.rule, candidate.site)
-    expect event.neighbor == candidate.neighbor and is_close(event.time, speed, books.time)
-    expect_match(simulation, speed, model.states, books)
-  }
+  var trial = Trial { simulation, speed, model, rng }
+  trial.rescan()
+  trial.start_waiting()
+  trial.expect_match()
+  trial
 }
 
-// A model that's part of the way through a run. `next` is none while it's frozen.
-data Trial { model: Model, books: Books, rng: random.Rng, next: F64?, frozen_since: F64 }
-
-fn Model.total(self) -> Int { @scan().sum(move => move.candidate.rate) }
-
-fn Model.rules(self, speed: Int) -> List<Rule<Cell>> {
-  List.filled_by(@kinds.size, salt => @kinds[salt].rule(salt, speed))
-}
-
-fn Trial.list_new_names_and_states(edit self) {
+// Scans the model afresh, and lists any new name or state in its books.
+fn Trial.rescan(edit self) {
+  @moves = @model.scan()
   for kind in @model.kinds { _ = @books.tallies.get_or_insert(kind.name, 0) }
   @books.pass(@model.states, 0.0)
 }
 
+fn Trial.total(self) -> Int { @moves.sum(move => move.candidate.rate) }
+
 fn Trial.start_waiting(edit self) {
-  total = @model.total()
-  if total == 0 {
+  if @moves.is_empty() {
     @next = none
     @frozen_since = @books.time
   } else {
-    @next = @books.time - next_fraction(edit @rng).ln() / F64(total)
+    @next = @books.time - next_fraction(edit @rng).ln() / F64(@total())
   }
-}
-
-fn Trial.step(edit self) {
-  next = @next else return
-  @books.pass(@model.states, next - @books.time)
-  Move { candidate, states } = pick(@model.scan(), next_fraction(edit @rng))
-  _ = @rng.next()
-  @model.states = states
-  @books.tallies.increment(@model.kinds[candidate.rule].name)
-  @start_waiting()
-}
-
-// The model takes no numbers for this, so its run goes on as if nobody had asked.
-fn Trial.expect_next_event(self, shown: Event?, speed: Int) {
-  expect (shown is none) == @model.scan().is_empty()
-  event = shown else return
-
-  var rng = copy @rng
-  Candidate { rule, site, neighbor, .. } = pick(@model.scan(), next_fraction(edit rng)).candidate
-  expect (event.rule, event.site, event.neighbor) == (rule, site, neighbor)
-  expect @next is some(next) and is_close(event.time, speed, next)
 }
 
 type Action =
@@ -252,34 +188,34 @@ type Action =
   | replace_rule(u8, Kind)
   | set_states(u8)
 
-// Does the same to the model and to the simulation. A pause is halfway to the next event.
-fn Trial.act(edit self, edit simulation: Simulation<Cell, Cell>, action: Action, speed: Int) {
-  total_before = @model.total()
+// Does the same to the model and to the simulation, and compares them. A pause is halfway to the
+// next event.
+fn Trial.act(edit self, action: Action) {
   match action {
-    :step => {
-      _ = simulation.step()
-      @step()
-      return
+    :step => @step()
+    :ask => {
+      shown = @simulation.next_event()
+      @expect_next_event(shown)
     }
-    :ask => @expect_next_event(simulation.next_event(), speed)
     :draw_afresh => {
-      simulation.draw_afresh()
+      @simulation.draw_afresh()
       _ = (@rng.next(), @rng.next())
       if @next is not none { @start_waiting() }
     }
     :pause => {
       @books.pass(@model.states, if @next is some(next) { (next - @books.time) / 2.0 } else { 1.0 })
-      simulation.run_until(max(simulation.time, @books.time / F64(speed)))
+      @simulation.run_until(max(@simulation.time, @books.time / F64(@speed)))
     }
     :replace_rules(kinds) => {
       @model.kinds = kinds.filter_map(kind => kind)
-      simulation.replace_rules(@model.rules(speed))
+      @simulation.replace_rules(@model.rules(@speed))
+      @follow_change()
     }
-    :replace_rule(number, kind) => {
-      if @model.kinds.is_empty() { return }
+    :replace_rule(number, kind) => if not @model.kinds.is_empty() {
       position = Int(number) % @model.kinds.size
       @model.kinds[position] = kind
-      simulation.replace_rule(position, kind.rule(position, speed))
+      @simulation.replace_rule(position, kind.rule(position, @speed))
+      @follow_change()
     }
     :set_states(seed) => {
       var rng = random.new(seed)
@@ -287,24 +223,90 @@ fn Trial.act(edit self, edit simulation: Simulation<Cell, Cell>, action: Action,
       states =
         List.filled_by(count, _ => (Int(rng.below(@model.states.size)), Cell.all[rng.below(3)]))
       for (site, state) in states { @model.states[site] = state }
-      simulation.set_states(states)
+      @simulation.set_states(states)
+      @follow_change()
     }
   }
 
-  if @model.total() != total_before { @start_waiting() }
+  @expect_match()
 }
 
-fn Trial.expect_match(self, simulation: Simulation<Cell, Cell>, speed: Int) {
-  expect_match(simulation, speed, @model.states, @books)
-  expect simulation.tallies().keys() == @books.tallies.keys()
-  expect simulation.event_count() == @books.tallies.values().sum()
+fn Trial.step(edit self) {
+  report = @simulation.step()
+  @expect_next_event(if report is :fired(event) { event } else { none })
+
+  next = @next else return
+  @books.pass(@model.states, next - @books.time)
+  Move { candidate, states } = pick(@moves, next_fraction(edit @rng))
+  _ = @rng.next()  // The second number only refines the first.
+  @model.states = states
+  @books.tallies.increment(@model.kinds[candidate.rule].name)
+  @rescan()
+  @start_waiting()
+}
+
+fn Trial.follow_change(edit self) {
+  total_before = @total()
+  @rescan()
+  if @total() != total_before { @start_waiting() }
+}
+
+fn Trial.is_close(self, time: F64, model_time: F64) -> Bool {
+  (time * F64(@speed) - model_time).abs() < 1e-9
+}
+
+// Checks an event that's shown or reported. The model takes no numbers for this, so its run goes on
+// as if nobody had asked.
+fn Trial.expect_next_event(self, given: Event?) {
+  expect (given is none) == @moves.is_empty()
+  event = given else return
+
+  var rng = copy @rng
+  Candidate { rule, site, neighbor, .. } = pick(@moves, next_fraction(edit rng)).candidate
+  expect (event.rule, event.site, event.neighbor) == (rule, site, neighbor)
+  expect @next is some(next) and @is_close(event.time, next)
+}
+
+fn Trial.expect_match(self) {
+  simulation = @simulation
+  states = @model.states
+  time_in = @books.time_in
+  expect @is_close(simulation.time, @books.time) and simulation.states() == states
+
+  expect simulation.total_rate() == i128(@speed) * @total()
   expect simulation.candidates()
-    == @model.scan().map(move => Candidate { ..move.candidate, rate: speed * move.candidate.rate })
+    == @moves.map(move => Candidate { ..move.candidate, rate: @speed * move.candidate.rate })
 
   if @next is some(next) {
-    expect simulation.next_event_time() is some(time) and is_close(time, speed, next)
+    expect simulation.status() == :running
+    expect simulation.next_event_time() is some(time) and @is_close(time, next)
   } else {
-    expect simulation.status() is :frozen(since) and is_close(since, speed, @frozen_since)
+    expect simulation.status() is :frozen(since) and @is_close(since, @frozen_since)
+  }
+
+  expect simulation.tallies() == @books.tallies
+  expect simulation.tallies().keys() == @books.tallies.keys()
+  expect simulation.event_count() == @books.tallies.values().sum()
+  expect simulation.populations()
+    == Map.of(time_in.keys(), state => (state, Int(states.count(other => other == state))))
+
+  time_in_states = simulation.time_in_states()
+  expect time_in_states.size == time_in.size
+  for state, time in time_in { expect @is_close(time_in_states[state], time) }
+}
+
+test "a run matches the model, event for event" (
+  seed: u32,
+  size: SiteCount,
+  kinds: List<Kind>,
+  pauses: [Bool; 30],
+  is_fast: Bool,
+  has_gaps: Bool,
+) {
+  var trial = Trial.new(seed, size, kinds.first_items(6), is_fast, has_gaps)
+  for should_pause in pauses {
+    if should_pause { trial.act(:pause) }
+    trial.act(:step)
   }
 }
 
@@ -316,20 +318,8 @@ test "a run with changes matches the model" (
   is_fast: Bool,
   has_gaps: Bool,
 ) {
-  speed = if is_fast { 1 << 60 } else { 1 }
-  var rng = random.new(seed)
-  model = random_model(edit rng, size, kinds.first_items(4), has_gaps)
-  var simulation = kinetic.start(model.lattice(), model.states, model.rules(speed), rng)
-
-  books = Books { time: 0.0, tallies: Map(), time_in: Map() }
-  var trial = Trial { model, books, rng, next: none, frozen_since: 0.0 }
-  trial.list_new_names_and_states()
-  trial.start_waiting()
-  for action in actions {
-    trial.act(edit simulation, action, speed)
-    trial.list_new_names_and_states()
-    trial.expect_match(simulation, speed)
-  }
+  var trial = Trial.new(seed, size, kinds.first_items(4), is_fast, has_gaps)
+  for action in actions { trial.act(action) }
 }
 
 // Each flag says whether to pause halfway to the next event before the changes.
