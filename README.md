@@ -320,6 +320,6 @@ These are proved of the code that refreshes the rates. That the rest of a step o
 - That the odds are fair after a fresh draw, over 10,000 runs that stop before a rare event and make a change. And that it parts 1,000 copies which share a port.
 - That `becomes` is only asked where the rate is above 0.
 - `Lattice.grid` and `fixed`. The neighbors and directions of drawn grids are compared with their sites' coordinates.
-- That another project can add the package, and prove and run it with its own states and sources, including ones that use ports. That takes over a minute, so `stet test --scripts` leaves it out. Run `sh slow/importer.sh` from this folder after a change.
+- That another project can add the package, and prove and run it with its own states and sources, including ones that use ports. The usual scripts try one such source. Trying more kinds takes over a minute, so `stet test --scripts` leaves it out. Run `sh slow/importer.sh` from this folder after a change.
 
 A negative rate is caught at run time, and panics. So does giving `state` or `Lattice.neighbors` a site number that's out of range.
