@@ -164,7 +164,7 @@ pub fn Simulation.step(edit self) -> Step {
     identical((old self).next_event_time(), some(event.time))
       and identical(@time, event.time)
       and @event_count() == (old self).event_count() + 1
-      and @run.fired == (old @run.fired).with_item_at(event.rule, old @run.fired[event.rule] + 1)
+      and @run.tallies.has_one_more_than(old @run.tallies, event.rule)
   }
 
   if @run.wait is none { return :frozen }
@@ -508,13 +508,14 @@ pub fn Simulation.event_count(self) -> Size { @run.event_count }
 // tally, which outlasts them. The names are in the order that they first appeared.
 pub fn Simulation.tallies(self) -> Map<Text, Int> {
   claim every name: Text {
-    result.has(name) == @run.has_tally(name) and (result.get(name) else 0) == @run.tally(name)
+    result.has(name) == @run.tallies.has(name, @run.board.rules)
+      and (result.get(name) else 0) == @run.tallies.of(name, @run.board.rules)
   }
 
   // No event is left out, or counted twice.
   claim result.values().sum() == @event_count()
 
-  @run.tallies()
+  @run.tallies.all(@run.board.rules)
 }
 
 // Returns how many sites are now in each state that any site has ever been in.
@@ -540,7 +541,7 @@ spec fn Simulation.is_start_of(self, lattice: Lattice, states: [S], rules: [Rule
     and @time == 0.0
     and @run.latest.time == 0.0
     and @run.event_count == 0
-    and @run.carried.is_empty()
+    and @run.tallies.by_name.is_empty()
     and identical(@origin, @run)
     and @is_on_course()
 }

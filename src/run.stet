@@ -8,24 +8,22 @@ import ./instant { Instant, Wait }
 import ./occupancy { Occupancy }
 import ./rate_tree { Weight }
 import ./rules { Rule }
+import ./tallies { Tallies }
 
 // The wait for the next event is drawn in advance, so that a pause doesn't use up a random number.
-// It began at `latest`, which is the latest event, fresh wait or change of the total rate. `fired`
-// counts the events of each rule since any rule was last replaced, and `carried` has the tallies
-// from before then.
+// It began at `latest`, which is the latest event, fresh wait or change of the total rate.
 pub type Run<S: Owned + Copy + Equal, G: Owned + Copy + Key, R: Owned + Copy + Source> {
   pub readonly board: Board<S>,
   pub readonly latest: Instant,
   pub readonly wait: Wait?,
-  pub readonly fired: List<Size>,
-  pub readonly carried: Map<Text, Int>,
+  pub readonly tallies: Tallies,
   pub readonly event_count: Size,
   pub readonly occupancy: Occupancy<G>,
   pub readonly grouping: Grouping<S, G>,
   source: Lookahead<R>,
 }
   claim (@wait is none) == (@board.trees.sum(tree => tree.total) == 0)
-  claim @fired.size == @board.rules.size and @event_count == @carried.values().sum() + @fired.sum()
+  claim @tallies.by_position.size == @board.rules.size and @event_count == @tallies.total()
   claim @occupancy.site_count() == @board.sites.size
   claim every index, site in @board.sites {
     @occupancy.has_site_in(index, @grouping.of(site.state))
@@ -38,23 +36,22 @@ pub fn Grouping.of(self, state: S) -> G { @group_of(state) }
 
 pub fn Run.new(take board: Board<S>, take group_of: fn(S) -> G, take source: R) -> Run<S, G, R> {
   claim identical(result.board, old board) and result.event_count == 0
-  claim result.latest.time == 0.0 and result.carried.is_empty()
+  claim result.latest.time == 0.0 and result.tallies.by_name.is_empty()
 
   var numbers = Lookahead.new(source)
   latest = Instant.at(0.0)
-  wait = schedule(board, latest, edit numbers)
-  fired = List.filled(board.rules.size, Size(0))
+  wait = new_wait(board, latest, edit numbers)
+  tallies = Tallies.new(board.rules.size)
   grouping = Grouping { group_of }
   occupancy = Occupancy.new(board.sites.map(site => grouping.of(site.state)))
-  carried = Map<Text, Int>()
-  Run { board, latest, wait, fired, carried, event_count: 0, occupancy, grouping, source: numbers }
+  Run { board, latest, wait, tallies, event_count: 0, occupancy, grouping, source: numbers }
 }
 
 // Fires the next event. The run mustn't be frozen.
 pub fn Run.step(edit self) -> Candidate {
   claim is_possible(old @board, result) and is_outcome(old @board, result, @board.sites)
   claim identical(some(@latest), (old @wait)?.end) and @event_count == old @event_count + 1
-  claim @fired == (old @fired).with_item_at(result.rule, old @fired[result.rule] + 1)
+  claim @tallies.has_one_more_than(old @tallies, result.rule)
   claim @has_setup_of(old self)
 
   wait = @wait else panic("a frozen run isn't stepped")
@@ -66,9 +63,9 @@ pub fn Run.step(edit self) -> Candidate {
     @occupancy.move(neighbor, @grouping.of(@board.sites[neighbor].state), @latest)
   }
 
-  @fired[event.rule] += 1
+  @tallies.count_event(event.rule)
   @event_count += 1
-  @wait = schedule(@board, @latest, edit @source)
+  @wait = new_wait(@board, @latest, edit @source)
   event
 }
 
@@ -90,7 +87,7 @@ pub fn Run.draw_afresh(edit self, now: Instant) {
   if @wait is none { return }
 
   @latest = now
-  @wait = schedule(@board, now, edit @source)
+  @wait = new_wait(@board, now, edit @source)
 }
 
 // A fresh draw has the same outcome, whatever wait and whatever event there were to be shown.
@@ -107,10 +104,9 @@ pub fn Run.replace_rules(edit self, take rules: List<Rule<S>>, now: Instant) {
   claim @is_change_of(old self, now)
 
   total = @board.total_rate()
-  add_tallies(edit @carried, @board.rules, @fired)
-  @fired = List.filled(rules.size, Size(0))
+  @tallies.hand_over(@board.rules, rules.size)
   @board.replace_rules(rules)
-  reschedule(edit @latest, edit @wait, edit @source, @board, total, now)
+  renew_wait_if_rate_changed(edit @latest, edit @wait, edit @source, @board, total, now)
 }
 
 pub fn Run.replace_rule(edit self, position: Size, take rule: Rule<S>, now: Instant) {
@@ -120,12 +116,9 @@ pub fn Run.replace_rule(edit self, position: Size, take rule: Rule<S>, now: Inst
   claim identical(@board.sites, old @board.sites) and @is_change_of(old self, now)
 
   total = @board.total_rate()
-
-  // Every rule's tally is carried, so that a new name comes after all of theirs.
-  add_tallies(edit @carried, @board.rules, @fired)
-  @fired = List.filled(@fired.size, Size(0))
+  @tallies.hand_over(@board.rules, @board.rules.size)
   @board.replace_rule(position, rule)
-  reschedule(edit @latest, edit @wait, edit @source, @board, total, now)
+  renew_wait_if_rate_changed(edit @latest, edit @wait, edit @source, @board, total, now)
 }
 
 pub fn Run.set_states(edit self, states: [(Int, S)], now: Instant) {
@@ -149,41 +142,13 @@ pub fn Run.set_states(edit self, states: [(Int, S)], now: Instant) {
     if not @occupancy.is_in(site, group) { @occupancy.move(site, group, now) }
   }
 
-  reschedule(edit @latest, edit @wait, edit @source, @board, total, now)
-}
-
-pub fn Run.tallies(self) -> Map<Text, Int> {
-  var tallies = @carried
-  add_tallies(edit tallies, @board.rules, @fired)
-  tallies
-}
-
-// Adds each rule's events to the tally for its name. A new name is listed after the others.
-fn add_tallies<S: Owned>(edit tallies: Map<Text, Int>, rules: [Rule<S>], fired: [Size]) {
-  proved require fired.size == rules.size
-
-  claim tallies.values().sum() == (old tallies).values().sum() + fired.sum()
-  claim every name: Text {
-    tallies.has(name) == ((old tallies).has(name) or rules.any(rule => rule.name == name))
-      and (tallies.get(name) else 0)
-        == ((old tallies).get(name) else 0) + fired_as(name, rules, fired, fired.size)
-  }
-
-  for at, rule in rules {
-    invariant tallies.values().sum() == (old tallies).values().sum() + fired[..at].sum()
-    invariant every name: Text {
-      tallies.has(name) == ((old tallies).has(name) or rules[..at].any(done => done.name == name))
-        and (tallies.get(name) else 0)
-          == ((old tallies).get(name) else 0) + fired_as(name, rules, fired, at)
-    }
-
-    tallies.get_or_insert(rule.name, 0) += fired[at]
-  }
+  renew_wait_if_rate_changed(edit @latest, edit @wait, edit @source, @board, total, now)
 }
 
 pub fn Run.has_event_by(self, time: F64) -> Bool { @wait is some(wait) and wait.end.time <= time }
 
-fn schedule<S: Owned + Copy + Equal>(
+// Draws the wait for the next event, from now. There's none if no event is possible.
+fn new_wait<S: Owned + Copy + Equal>(
   board: Board<S>,
   now: Instant,
   edit source: any Source,
@@ -197,7 +162,7 @@ fn schedule<S: Owned + Copy + Equal>(
 
 // What's left of a wait is as good as a new one at the same total rate. So it's kept if a change
 // leaves the total as it was, and so is the time that a frozen run froze.
-fn reschedule<S: Owned + Copy + Equal>(
+fn renew_wait_if_rate_changed<S: Owned + Copy + Equal>(
   edit latest: Instant,
   edit wait: Wait?,
   edit source: any Source,
@@ -208,8 +173,10 @@ fn reschedule<S: Owned + Copy + Equal>(
   if board.total_rate() == total_before { return }
 
   latest = now
-  wait = schedule(board, now, edit source)
+  wait = new_wait(board, now, edit source)
 }
+
+// The claims above are written in terms of these definitions.
 
 // The next event comes by this time.
 pub spec fn Run.is_due_by(self, time: F64) -> Bool { @wait is some(wait) and wait.end.time <= time }
@@ -238,7 +205,7 @@ pub spec fn Run.has_setup_of(self, other: Run<S, G, R>) -> Bool {
   identical(@board.lattice, other.board.lattice)
     and identical(@board.rules, other.board.rules)
     and identical(@grouping, other.grouping)
-    and identical(@carried, other.carried)
+    and identical(@tallies.by_name, other.tallies.by_name)
 }
 
 // This run is what a change at this instant makes of the other, apart from its rules and states.
@@ -252,9 +219,10 @@ pub spec fn Run.is_change_of(self, before: Run<S, G, R>, now: Instant) -> Bool {
 // Nothing more is counted, no tally is lost, and the only new names are those of the rules.
 spec fn Run.has_tallies_of(self, before: Run<S, G, R>) -> Bool {
   @event_count == before.event_count and every name: Text {
-    @tally(name) == before.tally(name)
-      and @has_tally(name)
-        == (before.has_tally(name) or @board.rules.any(rule => rule.name == name))
+    @tallies.of(name, @board.rules) == before.tallies.of(name, before.board.rules)
+      and @tallies.has(name, @board.rules)
+        == (before.tallies.has(name, before.board.rules)
+          or @board.rules.any(rule => rule.name == name))
   }
 }
 
@@ -268,23 +236,6 @@ spec fn Run.has_wait_after(self, before: Run<S, G, R>, now: Instant) -> Bool {
   } else {
     identical(@latest, now) and if total == 0 { identical(@source, before.source) }
   }
-}
-
-// A rule has this name, or one had it earlier.
-pub spec fn Run.has_tally(self, name: Str) -> Bool {
-  @carried.has(name) or @board.rules.any(rule => rule.name == name)
-}
-
-// How many events have fired by rules with this name.
-pub spec fn Run.tally(self, name: Str) -> Int {
-  (@carried.get(name) else 0) + fired_as(name, @board.rules, @fired, @fired.size)
-}
-
-// How many events have fired by a rule with this name, among the first `rule_count` rules.
-spec fn fired_as<S: Owned>(name: Str, rules: [Rule<S>], fired: [Size], rule_count: Int) -> Int {
-  require 0 <= rule_count <= fired.size, fired.size == rules.size
-
-  range_list(0, rule_count).sum(at => if rules[at].name == name { fired[at] } else { 0 })
 }
 
 // The run that this many steps lead to, with nothing done in between.
