@@ -1,26 +1,20 @@
-// A reading of the simulation's clock, or of any other sum of times.
-//
-// Events happen at very different speeds, so a wait of 1e-12 may follow one of 1e6, and a plain F64
-// would drop it. An Instant also keeps what was rounded off, so that such waits still add up.
+// Moments on a simulation's clock, and the waits between them.
 
-pub type Instant { pub readonly time: F64, rounded_off: F64 }
+import ./time_sum { TimeSum }
 
-pub fn Instant.at(time: F64) -> Instant { Instant { time, rounded_off: 0.0 } }
+// A moment, which is kept more finely than the clock shows it. So two may have the same `time`.
+pub type Instant { since_start: TimeSum }
 
-// This is Knuth's two-sum, which finds an addition's exact error. Don't simplify its algebra.
+pub fn Instant.at(time: F64) -> Instant { Instant { since_start: TimeSum.of(time) } }
+
+// What the clock shows at this moment, which is rounded.
+pub fn Instant.time(self) -> F64 { @since_start.value }
+
 pub fn Instant.after(self, wait: F64) -> Instant {
-  sum = @time + wait
-  if not sum.is_finite() { return Instant.at(sum) }  // Its error would be NaN.
-
-  added = sum - @time
-  error = (@time - (sum - added)) + (wait - added) + @rounded_off
-  time = sum + error
-  Instant { time, rounded_off: error - (time - sum) }
+  Instant { since_start: @since_start.plus(wait) }
 }
 
-pub fn Instant.since(self, earlier: Instant) -> F64 {
-  (@time - earlier.time) + (@rounded_off - earlier.rounded_off)
-}
+pub fn Instant.since(self, earlier: Instant) -> F64 { @since_start.minus(earlier.since_start) }
 
 // Even an Instant can round a wait that's brief enough, so its own length is kept beside its end.
 pub data Wait { length: F64, end: Instant }

@@ -2,14 +2,15 @@
 
 import ./instant { Instant, Wait }
 import ./stopwatches { Stopwatches }
+import ./time_sum { TimeSum }
 
 // `total` covers the run up to when the count last changed. So an event only settles the accounts
 // that it moves a site between, and reading the totals settles none.
-type Account { count: Size, total: Instant }
+type Account { count: Size, total: TimeSum }
 
-fn Account.total_after(self, time: F64) -> Instant {
+fn Account.total_after(self, time: F64) -> TimeSum {
   // The time may have overflowed, and 0 times infinity is NaN.
-  if @count == 0 { @total } else { @total.after(F64(@count) * time) }
+  if @count == 0 { @total } else { @total.plus(F64(@count) * time) }
 }
 
 // A group gets an account when a site first enters it. Each account has the stopwatch with its
@@ -58,14 +59,14 @@ fn Occupancy.account_for(edit self, group: G) -> Size {
   if @account_of_group.get(group) is some(number) { return number }
 
   @account_of_group[group] = @accounts.size
-  @accounts.push(Account { count: 0, total: Instant.at(0.0) })
+  @accounts.push(Account { count: 0, total: TimeSum.of(0.0) })
   @watches.add()
   @accounts.size - 1
 }
 
 // Lets the rest of a wait go by. A site may have been moved since it began.
 pub fn Occupancy.finish_wait(edit self, began: Instant, wait: Wait) {
-  has_moved = @latest.time > began.time
+  has_moved = @latest.time() > began.time()
   @watches.pass(
     if has_moved { wait.end.since(@latest) } else { began.since(@latest) + wait.length }
   )
@@ -115,7 +116,7 @@ pub fn Occupancy.times(self, now: Instant) -> Map<G, F64> {
   var times = Map<G, F64>()
   for group, number in @account_of_group {
     unsettled = @watches.reading(number) + now.since(@latest)
-    times[group] = @accounts[number].total_after(unsettled).time
+    times[group] = @accounts[number].total_after(unsettled).value
   }
 
   times

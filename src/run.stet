@@ -36,7 +36,7 @@ pub fn Grouping.of(self, state: S) -> G { @group_of(state) }
 
 pub fn Run.new(take board: Board<S>, take group_of: fn(S) -> G, take source: R) -> Run<S, G, R> {
   claim identical(result.board, old board) and result.event_count == 0
-  claim result.latest.time == 0.0 and result.tallies.by_name.is_empty()
+  claim result.latest.time() == 0.0 and result.tallies.by_name.is_empty()
 
   var numbers = Lookahead.new(source)
   latest = Instant.at(0.0)
@@ -145,7 +145,7 @@ pub fn Run.set_states(edit self, states: [(Int, S)], now: Instant) {
   renew_wait_if_rate_changed(edit @latest, edit @wait, edit @source, @board, total, now)
 }
 
-pub fn Run.has_event_by(self, time: F64) -> Bool { @wait is some(wait) and wait.end.time <= time }
+pub fn Run.has_event_by(self, time: F64) -> Bool { @wait is some(wait) and wait.end.time() <= time }
 
 // Draws the wait for the next event, from now. There's none if no event is possible.
 fn new_wait<S: Owned + Copy + Equal>(
@@ -179,7 +179,9 @@ fn renew_wait_if_rate_changed<S: Owned + Copy + Equal>(
 // The claims above are written in terms of these definitions.
 
 // The next event comes by this time.
-pub spec fn Run.is_due_by(self, time: F64) -> Bool { @wait is some(wait) and wait.end.time <= time }
+pub spec fn Run.is_due_by(self, time: F64) -> Bool {
+  @wait is some(wait) and wait.end.time() <= time
+}
 
 // The two runs have the same board, wait and books.
 pub spec fn Run.differs_only_in_source(self, other: Run<S, G, R>) -> Bool {
