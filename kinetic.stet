@@ -170,7 +170,7 @@ pub fn Simulation.step(edit self) -> Step {
   if @run.wait is none { return :frozen }
 
   Candidate { rule, site, neighbor, .. } = @run.step()
-  @time = @run.latest.time()
+  @time = @run.wait_began.time()
   :fired(Event { time: @time, rule, site, neighbor })
 }
 
@@ -443,7 +443,7 @@ fn Simulation.make(edit self, change: Change<S>) fails BadPosition | BadSite {
 
 // At an event, @time is rounded, and may be slightly before the event's own instant.
 fn Simulation.now(self) -> Instant {
-  if @time > @run.latest.time() { Instant.at(@time) } else { @run.latest }
+  if @time > @run.wait_began.time() { Instant.at(@time) } else { @run.wait_began }
 }
 
 pub fn Simulation.snapshot(self) -> Snapshot<S, G> {
@@ -468,9 +468,9 @@ pub fn Simulation.next_event_time(self) -> F64? {
 
 pub fn Simulation.status(self) -> Status {
   claim (result is :frozen(_)) == has_no_events(@run.board)
-  claim if result is :frozen(since) { identical(since, @run.latest.time()) }
+  claim if result is :frozen(since) { identical(since, @run.wait_began.time()) }
 
-  if @run.wait is none { :frozen(@run.latest.time()) } else { :running }
+  if @run.wait is none { :frozen(@run.wait_began.time()) } else { :running }
 }
 
 pub fn Simulation.state(self, site: Int) -> read S {
@@ -539,7 +539,7 @@ spec fn Simulation.is_start_of(self, lattice: Lattice, states: [S], rules: [Rule
     and identical(@run.board.rules, rules)
     and has_states(@run.board, states)
     and @time == 0.0
-    and @run.latest.time() == 0.0
+    and @run.wait_began.time() == 0.0
     and @run.event_count == 0
     and @run.tallies.by_name.is_empty()
     and identical(@origin, @run)
@@ -576,7 +576,7 @@ spec fn Simulation.is_paused_at(self, before: Simulation<S, G, R>, time: F64) ->
   identical(@time, time)
     and identical(@origin, before.origin)
     and (if time == before.time { identical(@run, before.run) } else { not @run.is_due_by(time) })
-    and (identical(@run, before.run) or @run.latest.time() <= time)
+    and (identical(@run, before.run) or @run.wait_began.time() <= time)
     and if before.is_on_course() {
       @is_on_course() and are_due(@origin, before.run.event_count, @run.event_count, time)
     }

@@ -14,13 +14,17 @@ fn Account.total_after(self, time: F64) -> TimeSum {
 }
 
 // A group gets an account when a site first enters it. Each account has the stopwatch with its
-// number, which has run from when its count last changed until `latest`.
+// number, which has run from when its count last changed until `counted_to`.
+//
+// `counted_to` is when a site was last moved, by an event or by hand, or else the start. It needn't
+// be when the run's present wait began. It's earlier if new rules or a fresh draw began the wait,
+// and later if a site has been set without changing the total rate.
 pub type Occupancy<G: Owned + Copy + Key> {
   account_of_group: Map<G, Size>,
   account_of_site: List<Size>,
   accounts: List<Account>,
   watches: Stopwatches,
-  latest: Instant,
+  counted_to: Instant,
 }
   claim every _, number in @account_of_group { number < @accounts.size }
   claim every group, number in @account_of_group {
@@ -40,7 +44,7 @@ pub fn Occupancy.new(groups: [G]) -> Occupancy<G> {
     account_of_site: [],
     accounts: [],
     watches: Stopwatches.new(),
-    latest: Instant.at(0.0),
+    counted_to: Instant.at(0.0),
   }
 
   for at, group in groups {
@@ -64,13 +68,21 @@ fn Occupancy.account_for(edit self, group: G) -> Size {
   @accounts.size - 1
 }
 
-// Lets the rest of a wait go by. A site may have been moved since it began.
+// Runs the stopwatches on to the end of this wait. The two formulas are equal on paper, but each
+// would lose time in the other's place, so don't merge them.
 pub fn Occupancy.finish_wait(edit self, began: Instant, wait: Wait) {
-  has_moved = @latest.time() > began.time()
-  @watches.pass(
-    if has_moved { wait.end.since(@latest) } else { began.since(@latest) + wait.length }
-  )
-  @latest = wait.end
+  // A site can only be moved partway through a wait at a later reading of the clock.
+  is_partly_counted = @counted_to.time() > began.time()
+  uncounted = if is_partly_counted {
+    // What's left may be a tiny part of the wait, which subtracting from its length would lose.
+    wait.end.since(@counted_to)
+  } else {
+    // The wait may be too brief for its end to keep it in full, so this goes by its length.
+    began.since(@counted_to) + wait.length
+  }
+
+  @watches.pass(uncounted)
+  @counted_to = wait.end
 }
 
 pub fn Occupancy.move(edit self, site: Size, group: G, now: Instant) {
@@ -83,8 +95,8 @@ pub fn Occupancy.move(edit self, site: Size, group: G, now: Instant) {
     }
   }
 
-  @watches.pass(now.since(@latest))
-  @latest = now
+  @watches.pass(now.since(@counted_to))
+  @counted_to = now
 
   (from, to) = (@account_of_site[site], @account_for(group))
   @accounts[from].total = @accounts[from].total_after(@watches.restart(from))
@@ -111,11 +123,11 @@ pub fn Occupancy.counts(self) -> Map<G, Int> {
   counts
 }
 
-// `now` mustn't be before the latest move.
+// `now` mustn't be before `counted_to`.
 pub fn Occupancy.times(self, now: Instant) -> Map<G, F64> {
   var times = Map<G, F64>()
   for group, number in @account_of_group {
-    unsettled = @watches.reading(number) + now.since(@latest)
+    unsettled = @watches.reading(number) + now.since(@counted_to)
     times[group] = @accounts[number].total_after(unsettled).value
   }
 

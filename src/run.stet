@@ -11,10 +11,11 @@ import ./rules { Rule }
 import ./tallies { Tallies }
 
 // The wait for the next event is drawn in advance, so that a pause doesn't use up a random number.
-// It began at `latest`, which is the latest event, fresh wait or change of the total rate.
+// `wait_began` is the moment of the start, or of the latest event, fresh wait or change of the
+// total rate. If the run is frozen, and so has no wait, that's the moment that it froze.
 pub type Run<S: Owned + Copy + Equal, G: Owned + Copy + Key, R: Owned + Copy + Source> {
   pub readonly board: Board<S>,
-  pub readonly latest: Instant,
+  pub readonly wait_began: Instant,
   pub readonly wait: Wait?,
   pub readonly tallies: Tallies,
   pub readonly event_count: Size,
@@ -36,36 +37,37 @@ pub fn Grouping.of(self, state: S) -> G { @group_of(state) }
 
 pub fn Run.new(take board: Board<S>, take group_of: fn(S) -> G, take source: R) -> Run<S, G, R> {
   claim identical(result.board, old board) and result.event_count == 0
-  claim result.latest.time() == 0.0 and result.tallies.by_name.is_empty()
+  claim result.wait_began.time() == 0.0 and result.tallies.by_name.is_empty()
 
   var numbers = Lookahead.new(source)
-  latest = Instant.at(0.0)
-  wait = new_wait(board, latest, edit numbers)
+  wait_began = Instant.at(0.0)
+  wait = new_wait(board, wait_began, edit numbers)
   tallies = Tallies.new(board.rules.size)
   grouping = Grouping { group_of }
   occupancy = Occupancy.new(board.sites.map(site => grouping.of(site.state)))
-  Run { board, latest, wait, tallies, event_count: 0, occupancy, grouping, source: numbers }
+  Run { board, wait_began, wait, tallies, event_count: 0, occupancy, grouping, source: numbers }
 }
 
 // Fires the next event. The run mustn't be frozen.
 pub fn Run.step(edit self) -> Candidate {
   claim is_possible(old @board, result) and is_outcome(old @board, result, @board.sites)
-  claim identical(some(@latest), (old @wait)?.end) and @event_count == old @event_count + 1
+  claim identical(some(@wait_began), (old @wait)?.end) and @event_count == old @event_count + 1
   claim @tallies.has_one_more_than(old @tallies, result.rule)
   claim @has_setup_of(old self)
 
   wait = @wait else panic("a frozen run isn't stepped")
-  @occupancy.finish_wait(@latest, wait)
-  @latest = wait.end
+  @occupancy.finish_wait(@wait_began, wait)
+  now = wait.end
   event = @board.fire(draw_ticket(edit @source, @board.total_rate()))
-  @occupancy.move(event.site, @grouping.of(@board.sites[event.site].state), @latest)
+  @occupancy.move(event.site, @grouping.of(@board.sites[event.site].state), now)
   if event.neighbor is some(neighbor) {
-    @occupancy.move(neighbor, @grouping.of(@board.sites[neighbor].state), @latest)
+    @occupancy.move(neighbor, @grouping.of(@board.sites[neighbor].state), now)
   }
 
   @tallies.count_event(event.rule)
   @event_count += 1
-  @wait = new_wait(@board, @latest, edit @source)
+  @wait_began = now
+  @wait = new_wait(@board, now, edit @source)
   event
 }
 
@@ -86,7 +88,7 @@ pub fn Run.draw_afresh(edit self, now: Instant) {
   @source.skip_ticket()
   if @wait is none { return }
 
-  @latest = now
+  @wait_began = now
   @wait = new_wait(@board, now, edit @source)
 }
 
@@ -106,7 +108,7 @@ pub fn Run.replace_rules(edit self, take rules: List<Rule<S>>, now: Instant) {
   total = @board.total_rate()
   @tallies.hand_over(@board.rules, rules.size)
   @board.replace_rules(rules)
-  renew_wait_if_rate_changed(edit @latest, edit @wait, edit @source, @board, total, now)
+  renew_wait_if_rate_changed(edit @wait_began, edit @wait, edit @source, @board, total, now)
 }
 
 pub fn Run.replace_rule(edit self, position: Size, take rule: Rule<S>, now: Instant) {
@@ -118,7 +120,7 @@ pub fn Run.replace_rule(edit self, position: Size, take rule: Rule<S>, now: Inst
   total = @board.total_rate()
   @tallies.hand_over(@board.rules, @board.rules.size)
   @board.replace_rule(position, rule)
-  renew_wait_if_rate_changed(edit @latest, edit @wait, edit @source, @board, total, now)
+  renew_wait_if_rate_changed(edit @wait_began, edit @wait, edit @source, @board, total, now)
 }
 
 pub fn Run.set_states(edit self, states: [(Int, S)], now: Instant) {
@@ -142,7 +144,7 @@ pub fn Run.set_states(edit self, states: [(Int, S)], now: Instant) {
     if not @occupancy.is_in(site, group) { @occupancy.move(site, group, now) }
   }
 
-  renew_wait_if_rate_changed(edit @latest, edit @wait, edit @source, @board, total, now)
+  renew_wait_if_rate_changed(edit @wait_began, edit @wait, edit @source, @board, total, now)
 }
 
 pub fn Run.has_event_by(self, time: F64) -> Bool { @wait is some(wait) and wait.end.time() <= time }
@@ -163,7 +165,7 @@ fn new_wait<S: Owned + Copy + Equal>(
 // What's left of a wait is as good as a new one at the same total rate. So it's kept if a change
 // leaves the total as it was, and so is the time that a frozen run froze.
 fn renew_wait_if_rate_changed<S: Owned + Copy + Equal>(
-  edit latest: Instant,
+  edit wait_began: Instant,
   edit wait: Wait?,
   edit source: any Source,
   board: Board<S>,
@@ -172,7 +174,7 @@ fn renew_wait_if_rate_changed<S: Owned + Copy + Equal>(
 ) {
   if board.total_rate() == total_before { return }
 
-  latest = now
+  wait_began = now
   wait = new_wait(board, now, edit source)
 }
 
@@ -191,9 +193,9 @@ pub spec fn Run.differs_only_in_source(self, other: Run<S, G, R>) -> Bool {
 // Only the wait and the source differ, and no number that was seen is still held. The wait began at
 // this instant, unless the run is frozen.
 pub spec fn Run.is_fresh_draw_of(self, before: Run<S, G, R>, now: Instant) -> Bool {
-  identical(self, Run { ..before, latest: @latest, wait: @wait, source: @source })
+  identical(self, Run { ..before, wait_began: @wait_began, wait: @wait, source: @source })
     and @source.holds_nothing()
-    and identical(@latest, if before.wait is none { before.latest } else { now })
+    and identical(@wait_began, if before.wait is none { before.wait_began } else { now })
 }
 
 // The two runs are the same, apart from the wait and the numbers that they've seen early.
@@ -234,9 +236,9 @@ spec fn Run.has_tallies_of(self, before: Run<S, G, R>) -> Bool {
 spec fn Run.has_wait_after(self, before: Run<S, G, R>, now: Instant) -> Bool {
   spec total = @board.trees.sum(tree => tree.total)
   if total == before.board.trees.sum(tree => tree.total) {
-    identical((@latest, @wait, @source), (before.latest, before.wait, before.source))
+    identical((@wait_began, @wait, @source), (before.wait_began, before.wait, before.source))
   } else {
-    identical(@latest, now) and if total == 0 { identical(@source, before.source) }
+    identical(@wait_began, now) and if total == 0 { identical(@source, before.source) }
   }
 }
 
