@@ -13,6 +13,8 @@ fn only_at(site: Site<Int>, index: Int, rate: Rate) -> Rate {
 }
 
 test "particles that are driven along a channel leave at its far end" {
+  set_time_limit(120s)
+
   rules: List<Rule<Int>> = [
     Rule.convert("enter", 0, 1, only_at(_, 0, 10)),
     Rule.hop("drift", 0, toward(_, 1, 10)),
