@@ -1,6 +1,15 @@
 // Runs local events on a lattice in continuous time, by kinetic Monte Carlo.
+//
+// Every call on a Simulation is here, in this order: starting it, running its clock, reading it,
+// looking ahead, and changing its conditions. The calls that make a Lattice are in
+// src/lattice.stet, and those that make a Rule are in src/rules.stet.
+//
+// A call begins with its claims, which say what's proved of it, and its code follows them. Their
+// terms are defined in src/definitions.stet.
 
 pub module
+
+part src/definitions
 
 import random
 import ./src/board { Board, are_set, are_sites, has_no_events, has_states, is_outcome, is_possible }
@@ -39,7 +48,12 @@ pub fn fixed<Place>(_place: Place, rate: Rate) -> Rate { rate }
 // it.
 pub type Simulation<S: Owned + Copy + Equal, G: Owned + Copy + Key, R: Owned + Copy + Source = random.Rng> {
   run: Run<S, G, R>,
+
+  // What the clock shows. After a pause, that's later than the run's latest event.
   pub readonly time: F64,
+
+  // The run as it was at the start, or just after the latest change, fresh draw or `next_event`.
+  // Only proofs have this. The run's *course* is where plain steps lead from there.
   origin: ProofOnly<Run<S, G, R>>,
 }
   // It starts on course, and no pause or snapshot takes it off. This isn't a claim on every value,
@@ -69,6 +83,11 @@ pub type Simulation<S: Owned + Copy + Equal, G: Owned + Copy + Key, R: Owned + C
     identical(@run.board.lattice, old @run.board.lattice)
       and identical(@run.grouping, old @run.grouping)
   }
+
+// The run is just where plain steps from its origin would have put it.
+spec fn Simulation.is_on_course(self) -> Bool {
+  identical(some(@run), @origin.after_steps(@run.event_count - @origin.event_count))
+}
 
 // An event that has fired, or is about to. `rule` is a position in the list of rules that was then
 // in force, and `neighbor` is the second site of a rule on pairs.
@@ -106,6 +125,8 @@ WrongStateCount is Shown {
     "the lattice needs {@sites.with_noun("state", "states")}, one for each site, and got {@states}"
   }
 }
+
+// Starting
 
 // Starts a simulation at time 0, with one state for each site.
 pub fn start<S: Owned + Copy + Key, R: Owned + Copy + Source>(
@@ -152,6 +173,8 @@ pub fn start_grouped<S: Owned + Copy + Equal, G: Owned + Copy + Key, R: Owned + 
   Simulation { origin: proof_only(run), run, time: 0.0 }
 }
 
+// Running the clock
+
 // Moves the clock to the next event, and fires it. A frozen lattice is left as it is.
 pub fn Simulation.step(edit self) -> Step {
   claim (result is :frozen) == has_no_events(old @run.board)
@@ -174,47 +197,6 @@ pub fn Simulation.step(edit self) -> Step {
   :fired(Event { time: @time, rule, site, neighbor })
 }
 
-// Returns what a step would report, without firing it, or none if the lattice is frozen. It takes
-// the numbers that pick the event early, and holds them, so asking never changes the run. If you
-// make a change because of what it shows, call `draw_afresh` too.
-pub fn Simulation.next_event(edit self) -> Event? {
-  claim (result is none) == has_no_events(@run.board)
-  claim identical(@time, old @time) and @run.differs_only_in_source(old @run)
-  claim if result is none { identical(self, old self) }
-
-  // A step reports this event, and leaves the run just where it would have without the question.
-  claim if result is some(event) and stepped(self) is some((report, _)) {
-    identical(report, Step.fired(event))
-  }
-
-  claim if stepped(self) is some(asked) and stepped(old self) is some(unasked) {
-    identical(asked, unasked)
-  }
-
-  // A fresh draw does the same with or without the question.
-  claim if drawn_afresh(self) is some(asked) and drawn_afresh(old self) is some(unasked) {
-    identical(asked, unasked)
-  }
-
-  time = try @next_event_time()
-  Candidate { rule, site, neighbor, .. } = @run.peek()
-  @origin = proof_only(@run)
-  Event { time, rule, site, neighbor }
-}
-
-// Throws away the present wait, and the two numbers that would pick the next event, whether or not
-// it has been shown. Unless the lattice is frozen, a new wait starts at the clock's present time.
-pub fn Simulation.draw_afresh(edit self) {
-  claim identical(@time, old @time) and @run.is_fresh_draw_of(old @run, (old self).now())
-  claim @is_on_course()
-
-  // So `Run.forgets_what_was_shown` applies to it.
-  claim if (old @run).drawn_afresh((old self).now()) is some(then) { identical(@run, then) }
-
-  @run.draw_afresh(@now())
-  @origin = proof_only(@run)
-}
-
 // Fires every event up to and including this time, and stops the clock there, even if the lattice
 // froze earlier. But running to the time that the clock already shows fires nothing, even if the
 // wait is too short to move the clock.
@@ -234,16 +216,6 @@ pub fn Simulation.run_until(edit self, time: F64) fails BadTime {
   }
 
   @time = time
-}
-
-fn check_time(time: F64, earliest: F64) fails BadTime {
-  if not (time.is_finite() and time >= earliest) { fail BadTime { time, earliest } }
-}
-
-fn check_times(times: [F64], now: F64) fails BadTime {
-  for at, time in times {
-    check_time(time, if at == 0 { now } else { times[at - 1] })
-  }
 }
 
 // Runs to each of these times in turn, and takes a snapshot there. If the times aren't in order, it
@@ -300,6 +272,159 @@ pub fn Simulation.snapshots_at(edit self, times: [F64]) -> List<Snapshot<S, G>> 
 
   snapshots
 }
+
+fn check_time(time: F64, earliest: F64) fails BadTime {
+  if not (time.is_finite() and time >= earliest) { fail BadTime { time, earliest } }
+}
+
+fn check_times(times: [F64], now: F64) fails BadTime {
+  for at, time in times {
+    check_time(time, if at == 0 { now } else { times[at - 1] })
+  }
+}
+
+// The clock's present moment. At an event, `time` is rounded, and may be slightly before the
+// event's own instant, so this gives that instant.
+fn Simulation.now(self) -> Instant {
+  if @time > @run.wait_began.time() { Instant.at(@time) } else { @run.wait_began }
+}
+
+// Reading the lattice and the books
+
+// Returns the lattice as it is now, and what has happened so far. It fires nothing.
+pub fn Simulation.snapshot(self) -> Snapshot<S, G> {
+  claim is_snapshot_of(result, self)
+
+  Snapshot {
+    time: @time,
+    status: @status(),
+    states: @states(),
+    tallies: @tallies(),
+    populations: @populations(),
+    time_in_states: @time_in_states(),
+  }
+}
+
+// Returns whether any event is possible, and if none is, since when.
+pub fn Simulation.status(self) -> Status {
+  claim (result is :frozen(_)) == has_no_events(@run.board)
+  claim if result is :frozen(since) { identical(since, @run.wait_began.time()) }
+
+  if @run.wait is none { :frozen(@run.wait_began.time()) } else { :running }
+}
+
+// Returns this site's present state. It panics if there's no such site.
+pub fn Simulation.state(self, site: Int) -> read S {
+  require 0 <= site < @run.board.sites.size
+
+  claim identical(result, @run.board.sites[site].state)
+
+  @run.board.sites[site].state
+}
+
+// Returns every site's present state, in order.
+pub fn Simulation.states(self) -> List<S> {
+  claim has_states(@run.board, result)
+
+  @run.board.sites.map(site => site.state)
+}
+
+// Lists the events that are possible now, in order of their rules and then their sites.
+pub fn Simulation.candidates(self) -> List<Candidate> {
+  claim every event: Candidate { result.has(event) == is_possible(@run.board, event) }
+  claim result.sum(event => event.rate) == @run.board.trees.sum(tree => tree.total)
+
+  @run.board.candidates()
+}
+
+// Returns the sum of the rates of the events that are possible now.
+pub fn Simulation.total_rate(self) -> i128 {
+  claim result == @run.board.trees.sum(tree => tree.rates.sum())
+
+  @run.board.total_rate()
+}
+
+// Returns how many events have fired in all.
+pub fn Simulation.event_count(self) -> Size { @run.event_count }
+
+// Returns how many events have fired, by the names of their rules. Rules that share a name share a
+// tally, which outlasts them. The names are in the order that they first appeared.
+pub fn Simulation.tallies(self) -> Map<Text, Int> {
+  claim every name: Text {
+    result.has(name) == @run.tallies.has(name, @run.board.rules)
+      and (result.get(name) else 0) == @run.tallies.of(name, @run.board.rules)
+  }
+
+  // No event is left out, or counted twice.
+  claim result.values().sum() == @event_count()
+
+  @run.tallies.all(@run.board.rules)
+}
+
+// Returns how many sites are now in each state that any site has ever been in.
+pub fn Simulation.populations(self) -> Map<G, Int> {
+  claim every group: G {
+    (result.get(group) else 0)
+      == @run.board.sites.count(site => @run.grouping.of(site.state) == group)
+  }
+
+  @run.occupancy.counts()
+}
+
+// Returns the time spent so far in each state that any site has been in, added up over the sites.
+pub fn Simulation.time_in_states(self) -> Map<G, F64> { @run.occupancy.times(@now()) }
+
+// Looking ahead
+
+// Returns when the next event will fire, or none if the lattice is frozen.
+pub fn Simulation.next_event_time(self) -> F64? {
+  claim (result is none) == has_no_events(@run.board)
+
+  @run.wait?.end.time()
+}
+
+// Returns what a step would report, without firing it, or none if the lattice is frozen. It takes
+// the numbers that pick the event early, and holds them, so asking never changes the run. If you
+// make a change because of what it shows, call `draw_afresh` too.
+pub fn Simulation.next_event(edit self) -> Event? {
+  claim (result is none) == has_no_events(@run.board)
+  claim identical(@time, old @time) and @run.differs_only_in_source(old @run)
+  claim if result is none { identical(self, old self) }
+
+  // A step reports this event, and leaves the run just where it would have without the question.
+  claim if result is some(event) and stepped(self) is some((report, _)) {
+    identical(report, Step.fired(event))
+  }
+
+  claim if stepped(self) is some(asked) and stepped(old self) is some(unasked) {
+    identical(asked, unasked)
+  }
+
+  // A fresh draw does the same with or without the question.
+  claim if drawn_afresh(self) is some(asked) and drawn_afresh(old self) is some(unasked) {
+    identical(asked, unasked)
+  }
+
+  time = try @next_event_time()
+  Candidate { rule, site, neighbor, .. } = @run.peek()
+  @origin = proof_only(@run)
+  Event { time, rule, site, neighbor }
+}
+
+// Throws away the present wait, and the two numbers that would pick the next event, whether or not
+// it has been shown. Unless the lattice is frozen, a new wait starts at the clock's present time.
+pub fn Simulation.draw_afresh(edit self) {
+  claim identical(@time, old @time) and @run.is_fresh_draw_of(old @run, (old self).now())
+  claim @is_on_course()
+
+  // So `Run.forgets_what_was_shown` applies to it.
+  claim if (old @run).drawn_afresh((old self).now()) is some(then) { identical(@run, then) }
+
+  @run.draw_afresh(@now())
+  @origin = proof_only(@run)
+}
+
+// Changing the conditions
 
 // Replaces all the rules, at the clock's present time.
 pub fn Simulation.replace_rules(edit self, take rules: List<Rule<S>>) {
@@ -439,278 +564,4 @@ fn Simulation.make(edit self, change: Change<S>) fails BadPosition | BadSite {
     :replace_rule(position, rule) => @replace_rule(position, rule)
     :set_states(states) => @set_states(states)
   }
-}
-
-// At an event, @time is rounded, and may be slightly before the event's own instant.
-fn Simulation.now(self) -> Instant {
-  if @time > @run.wait_began.time() { Instant.at(@time) } else { @run.wait_began }
-}
-
-pub fn Simulation.snapshot(self) -> Snapshot<S, G> {
-  claim is_snapshot_of(result, self)
-
-  Snapshot {
-    time: @time,
-    status: @status(),
-    states: @states(),
-    tallies: @tallies(),
-    populations: @populations(),
-    time_in_states: @time_in_states(),
-  }
-}
-
-// Returns when the next event will fire, or none if the lattice is frozen.
-pub fn Simulation.next_event_time(self) -> F64? {
-  claim (result is none) == has_no_events(@run.board)
-
-  @run.wait?.end.time()
-}
-
-pub fn Simulation.status(self) -> Status {
-  claim (result is :frozen(_)) == has_no_events(@run.board)
-  claim if result is :frozen(since) { identical(since, @run.wait_began.time()) }
-
-  if @run.wait is none { :frozen(@run.wait_began.time()) } else { :running }
-}
-
-pub fn Simulation.state(self, site: Int) -> read S {
-  require 0 <= site < @run.board.sites.size
-
-  claim identical(result, @run.board.sites[site].state)
-
-  @run.board.sites[site].state
-}
-
-pub fn Simulation.states(self) -> List<S> {
-  claim has_states(@run.board, result)
-
-  @run.board.sites.map(site => site.state)
-}
-
-// Lists the events that are possible now, in order of their rules and then their sites.
-pub fn Simulation.candidates(self) -> List<Candidate> {
-  claim every event: Candidate { result.has(event) == is_possible(@run.board, event) }
-  claim result.sum(event => event.rate) == @run.board.trees.sum(tree => tree.total)
-
-  @run.board.candidates()
-}
-
-// Returns the sum of the rates of the events that are possible now.
-pub fn Simulation.total_rate(self) -> i128 {
-  claim result == @run.board.trees.sum(tree => tree.rates.sum())
-
-  @run.board.total_rate()
-}
-
-pub fn Simulation.event_count(self) -> Size { @run.event_count }
-
-// Returns how many events have fired, by the names of their rules. Rules that share a name share a
-// tally, which outlasts them. The names are in the order that they first appeared.
-pub fn Simulation.tallies(self) -> Map<Text, Int> {
-  claim every name: Text {
-    result.has(name) == @run.tallies.has(name, @run.board.rules)
-      and (result.get(name) else 0) == @run.tallies.of(name, @run.board.rules)
-  }
-
-  // No event is left out, or counted twice.
-  claim result.values().sum() == @event_count()
-
-  @run.tallies.all(@run.board.rules)
-}
-
-// Returns how many sites are now in each state that any site has ever been in.
-pub fn Simulation.populations(self) -> Map<G, Int> {
-  claim every group: G {
-    (result.get(group) else 0)
-      == @run.board.sites.count(site => @run.grouping.of(site.state) == group)
-  }
-
-  @run.occupancy.counts()
-}
-
-// Returns the time spent so far in each state that any site has been in, added up over the sites.
-pub fn Simulation.time_in_states(self) -> Map<G, F64> { @run.occupancy.times(@now()) }
-
-// The claims above are written in terms of these definitions.
-
-// Nothing has happened yet, on just this lattice with these states and rules.
-spec fn Simulation.is_start_of(self, lattice: Lattice, states: [S], rules: [Rule<S>]) -> Bool {
-  identical(@run.board.lattice, lattice)
-    and identical(@run.board.rules, rules)
-    and has_states(@run.board, states)
-    and @time == 0.0
-    and @run.wait_began.time() == 0.0
-    and @run.event_count == 0
-    and @run.tallies.by_name.is_empty()
-    and identical(@origin, @run)
-    and @is_on_course()
-}
-
-// The run is just where plain steps would have put it, from its start or its latest change,
-// fresh draw or `next_event`.
-spec fn Simulation.is_on_course(self) -> Bool {
-  identical(some(@run), @origin.after_steps(@run.event_count - @origin.event_count))
-}
-
-// A change has been made at the other's present time, and the run's course starts again from it.
-spec fn Simulation.is_change_of(self, before: Simulation<S, G, R>) -> Bool {
-  identical(@time, before.time) and @run.is_change_of(before.run, before.now()) and @is_on_course()
-}
-
-// The event was possible on this board, and leaves these sites.
-spec fn is_by_the_rules<S: Owned + Copy + Equal>(
-  before: Board<S>,
-  event: Event,
-  after: [Site<S>],
-) -> Bool {
-  any fired: Candidate {
-    (fired.rule, fired.site, fired.neighbor) == (event.rule, event.site, event.neighbor)
-      and is_possible(before, fired)
-      and is_outcome(before, fired, after)
-  }
-}
-
-// The clock is at this time. If it was there already, nothing has fired since `before`. Otherwise
-// each event that has fired was due by then, and the next one isn't.
-spec fn Simulation.is_paused_at(self, before: Simulation<S, G, R>, time: F64) -> Bool {
-  identical(@time, time)
-    and identical(@origin, before.origin)
-    and (if time == before.time { identical(@run, before.run) } else { not @run.is_due_by(time) })
-    and (identical(@run, before.run) or @run.wait_began.time() <= time)
-    and if before.is_on_course() {
-      @is_on_course() and are_due(@origin, before.run.event_count, @run.event_count, time)
-    }
-}
-
-// Each of the run's events from number `first` up to `end` is due by this time.
-spec fn are_due<S: Owned + Copy + Equal, G: Owned + Copy + Key, R: Owned + Copy + Source>(
-  origin: Run<S, G, R>,
-  first: Int,
-  end: Int,
-  time: F64,
-) -> Bool {
-  first <= end and every count in first..end {
-    origin.after_steps(count - origin.event_count) is some(run) and run.is_due_by(time)
-  }
-}
-
-// Each time is finite, and none is before the one that it follows.
-spec fn are_in_order(now: F64, times: [F64]) -> Bool {
-  every at, time in times {
-    time.is_finite() and time >= if at == 0 { now } else { times[at - 1] }
-  }
-}
-
-// The snapshot holds just what asking the simulation for each of its parts would give.
-spec fn is_snapshot_of<S: Owned + Copy + Equal, G: Owned + Copy + Key, R: Owned + Copy + Source>(
-  snapshot: Snapshot<S, G>,
-  simulation: Simulation<S, G, R>,
-) -> Bool {
-  identical(snapshot.time, simulation.time)
-    and identical(snapshot.status, simulation.status())
-    and has_states(simulation.run.board, snapshot.states)
-    and identical(snapshot.tallies, simulation.tallies())
-    and identical(snapshot.populations, simulation.populations())
-    and identical(snapshot.time_in_states, simulation.time_in_states())
-}
-
-// The clock is at the latest time in either list. If both are empty, nothing has happened.
-spec fn Simulation.is_at_end_of(
-  self,
-  before: Simulation<S, G, R>,
-  changes: [(F64, Change<S>)],
-  times: [F64],
-) -> Bool {
-  match (changes.last(), times.last()) {
-    (none, none) => identical(self, before)
-    (some(timed), none) => @time == timed.0
-    (none, some(time)) => @time == time
-    (some(timed), some(time)) => @time == if time < timed.0 { timed.0 } else { time }
-  }
-}
-
-// What making the first `count` changes by hand, and then running to this time, leads to.
-spec fn Simulation.by_hand(
-  self,
-  changes: [(F64, Change<S>)],
-  count: Int,
-  time: F64,
-) -> Simulation<S, G, R>? {
-  require 0 <= count <= changes.size
-
-  paused(try @after_changes(changes, count), time)
-}
-
-// What running to each of the first `count` changes in turn, and making it, leads to.
-spec fn Simulation.after_changes(
-  self,
-  changes: [(F64, Change<S>)],
-  count: Int,
-) -> Simulation<S, G, R>? {
-  require 0 <= count <= changes.size
-
-  if count == 0 { return self }
-  (time, change) = changes[count - 1]
-  before = try @after_changes(changes, count - 1)
-  changed(try paused(before, time), change)
-}
-
-// The snapshot is the one that's taken by hand at this time, after just the changes that are due.
-spec fn Simulation.gives_by_hand(
-  self,
-  changes: [(F64, Change<S>)],
-  time: F64,
-  snapshot: Snapshot<S, G>,
-) -> Bool {
-  any count in 0..=changes.size {
-    (count == 0 or changes[count - 1].0 <= time)
-      and (count == changes.size or time < changes[count].0)
-      and if @by_hand(changes, count, time) is some(then) { is_snapshot_of(snapshot, then) }
-  }
-}
-
-// A claim can't call a method that edits, so it calls this. It's none if the time is refused.
-fn paused<S: Owned + Copy + Equal, G: Owned + Copy + Key, R: Owned + Copy + Source>(
-  simulation: Simulation<S, G, R>,
-  time: F64,
-) -> Simulation<S, G, R>? {
-  claim (result is not none) == (time.is_finite() and time >= simulation.time)
-  claim if result is some(after) { after.is_paused_at(simulation, time) }
-
-  var after = simulation
-  after.run_until(time) catch _ { return none }
-  after
-}
-
-// Like `paused`, for what a step reports and the run that it leaves.
-fn stepped<S: Owned + Copy + Equal, G: Owned + Copy + Key, R: Owned + Copy + Source>(
-  simulation: Simulation<S, G, R>,
-) -> (Step, Run<S, G, R>)? {
-  var after = simulation
-  report = after.step()
-  (report, after.run)
-}
-
-// Like `paused`, for a fresh draw.
-fn drawn_afresh<S: Owned + Copy + Equal, G: Owned + Copy + Key, R: Owned + Copy + Source>(
-  simulation: Simulation<S, G, R>,
-) -> Simulation<S, G, R>? {
-  var after = simulation
-  after.draw_afresh()
-  after
-}
-
-// Like `paused`, for the call that makes this change by hand.
-fn changed<S: Owned + Copy + Equal, G: Owned + Copy + Key, R: Owned + Copy + Source>(
-  simulation: Simulation<S, G, R>,
-  change: Change<S>,
-) -> Simulation<S, G, R>? {
-  var after = simulation
-  match change {
-    :replace_rules(rules) => after.replace_rules(rules)
-    :replace_rule(position, rule) => after.replace_rule(position, rule) catch _ { return none }
-    :set_states(states) => after.set_states(states) catch _ { return none }
-  }
-
-  after
 }
