@@ -9,7 +9,7 @@
 
 pub module
 
-part src/definitions
+part src/definitions, src/schedules
 
 import random
 import ./src/board { Board, are_set, are_sites, has_no_events, has_states, is_outcome, is_possible }
@@ -49,7 +49,7 @@ pub fn fixed<Place>(_place: Place, rate: Rate) -> Rate { rate }
 pub type Simulation<S: Owned + Copy + Equal, G: Owned + Copy + Key, R: Owned + Copy + Source = random.Rng> {
   run: Run<S, G, R>,
 
-  // What the clock shows. After a pause, that's later than the run's latest event.
+  // What the clock shows. After a pause, that may be later than the run's latest event.
   pub readonly time: F64,
 
   // The run as it was at the start, or just after the latest change, fresh draw or `next_event`.
@@ -64,19 +64,24 @@ pub type Simulation<S: Owned + Copy + Equal, G: Owned + Copy + Key, R: Owned + C
 
   // Only a change or a fresh draw sets a new course, from a new origin, and only a change replaces
   // a rule. `next_event` moves the origin too, since it takes numbers early, but it claims that the
-  // course is the same.
+  // course is the same. `follow_schedule` and `make_change` do `run_schedule`'s work.
   claim every method except [
     replace_rules,
     replace_rule,
     set_states,
-    make,
     run_schedule,
+    follow_schedule,
+    make_change,
     draw_afresh,
     next_event,
   ] { identical(@origin, old @origin) }
-  claim every method except [replace_rules, replace_rule, make, run_schedule] {
-    @run.has_setup_of(old @run)
-  }
+  claim every method except [
+    replace_rules,
+    replace_rule,
+    run_schedule,
+    follow_schedule,
+    make_change,
+  ] { @run.has_setup_of(old @run) }
 
   // It keeps the lattice and the groups that it started with.
   claim every method {
@@ -495,73 +500,5 @@ pub fn Simulation.run_schedule(
     if (old self).by_hand(changes, changes.size, @time) is some(then) { identical(self, then) }
   }
 
-  check_times(changes.map(timed => timed.0), @time)
-  check_times(times, @time)
-  check_changes(changes, @run.board.sites.size, @run.board.rules.size)
-
-  // This says that the changes are in order without the `map`, which makes the proof much quicker.
-  prove every at, timed in changes {
-    timed.0.is_finite() and timed.0 >= if at == 0 { @time } else { changes[at - 1].0 }
-  }
-
-  var made: Size = 0, snapshots = List<Snapshot<S, G>>()
-  while made < changes.size or snapshots.size < times.size {
-    invariant @is_at_end_of(old self, changes[..made], times[..snapshots.size])
-    invariant if made < changes.size { @time <= changes[made].0 }
-    invariant if snapshots.size < times.size { @time <= times[snapshots.size] }
-    invariant every at, snapshot in snapshots { snapshot.time == times[at] }
-    invariant @run.board.rules.size == rules_after(changes, made, old @run.board.rules.size)
-
-    // Since the latest change, it has at most run on, which the snapshots can't have altered.
-    invariant if (old self).is_on_course()
-        and (old self).after_changes(changes, made) is some(base) {
-      base.is_on_course()
-        and if made + snapshots.size > 0 {
-          @is_paused_at(base, @time) and base.time <= @time
-        } else {
-          identical(self, base)
-        }
-    }
-
-    invariant if (old self).is_on_course() {
-      every at, snapshot in snapshots { (old self).gives_by_hand(changes, times[at], snapshot) }
-    }
-
-    is_change_next = made < changes.size
-      and (snapshots.size == times.size or changes[made].0 <= times[snapshots.size])
-
-    time = if is_change_next { changes[made].0 } else { times[snapshots.size] }
-    @run_until(time)
-    prove @time == time
-    prove if (old self).is_on_course() and (old self).by_hand(changes, made, time) is some(then) {
-      identical(then, self)
-    }
-
-    if is_change_next {
-      // So the panic can't be reached.
-      prove changes[made].1.fits(@run.board.sites.size, @run.board.rules.size)
-      @make(changes[made].1) catch _ { panic("the changes were checked") }
-      made += 1
-    } else {
-      snapshots.push(@snapshot())
-    }
-  }
-
-  snapshots
-}
-
-fn Simulation.make(edit self, change: Change<S>) fails BadPosition | BadSite {
-  claim succeeds == change.fits(old @run.board.sites.size, old @run.board.rules.size)
-  claim if succeeds { @is_change_of(old self) }
-  claim @run.board.sites.size == old @run.board.sites.size
-  claim @run.board.rules.size
-    == if change is :replace_rules(rules) { rules.size } else { old @run.board.rules.size }
-
-  claim if succeeds and changed(old self, change) is some(then) { identical(self, then) }
-
-  match change {
-    :replace_rules(rules) => @replace_rules(rules)
-    :replace_rule(position, rule) => @replace_rule(position, rule)
-    :set_states(states) => @set_states(states)
-  }
+  @follow_schedule(changes, times)  // This is in src/schedules.stet.
 }
