@@ -21,7 +21,6 @@ None.
 15. A user's program can be released with any states and any source, including one that uses ports.
 
 ## Other rules that a user would notice
-- A rule's surroundings are a site's listed neighbors, and for an event on two sites, the neighbors of both. A rate can see nothing else. To look further, list more neighbors.
 - When the clock shows an event's time, which is rounded, time in states is counted up to that event's own instant.
 - A total of time in states that's too large for a float is infinite.
 - An event with a rate above 0 fires and is tallied even if it leaves the states as they were, so it also keeps a lattice from freezing.

@@ -381,7 +381,8 @@ pub fn Simulation.time_in_states(self) -> Map<G, F64> { @run.occupancy.times(@no
 
 // Looking ahead
 
-// Returns when the next event will fire, or none if the lattice is frozen.
+// Returns when the next event will fire, or none if the lattice is frozen. That may be the time
+// that the clock already shows, and running to it would then fire nothing, so step instead.
 pub fn Simulation.next_event_time(self) -> F64? {
   claim (result is none) == has_no_events(@run.board)
 
